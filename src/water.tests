@@ -1,4 +1,5 @@
 import random
+import ./samples { at }
 
 // A plateau of height 5, apart from the squares that are listed.
 fn plateau(changes: [(Str, Int)]) -> Heights {
@@ -6,8 +7,6 @@ fn plateau(changes: [(Str, Int)]) -> Heights {
   for (name, height) in changes { ground[at(name)] = height }
   ground
 }
-
-fn at(name: Str) -> Square { grid.parse(name) else panic("no such square") }
 
 test "flat ground stays dry" { expect depths(plateau([])) == [0; area] }
 
