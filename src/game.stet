@@ -1,0 +1,132 @@
+// One game: whose turn it is, which steps are allowed, and the score.
+import ./foot { Facing, Foot, Sole }
+import ./giant { Giant }
+import ./grid { Square, area }
+import ./plain { Plain }
+import ./stance { Misstep, Stance }
+import ./storm
+
+// Two, three and four all divide this, so everyone steps last before a storm equally often.
+pub const rounds = 12
+
+pub data Player { giant: Giant, stance: Stance = Stance(), score: Int = 0, has_left: Bool = false }
+
+// `turns_taken` includes the turns that were skipped for players who have left.
+pub type Game { pub readonly plain: Plain, pub readonly players: List<Player>, turns_taken: Size }
+  claim 2 <= @players.size <= 4
+
+// The storm that ended a round, and the points that it gave each player.
+pub data Rainfall { round: Int, gains: List<Int> }
+
+pub fn Game.new(giants: [Giant], take plain: Plain) -> Game {
+  require 2 <= giants.size <= 4
+
+  Game { plain, players: giants.map(giant => Player { giant }), turns_taken: 0 }
+}
+
+pub fn Game.round(self) -> Int { @turns_taken / @players.size + 1 }
+
+pub fn Game.is_over(self) -> Bool {
+  @round() > rounds or @players.count(player => not player.has_left) < 2
+}
+
+// Each round is opened by the next player along.
+fn Game.mover_index(self) -> Int { (@turns_taken + @round() - 1) % @players.size }
+
+pub fn Game.mover(self) -> read Player { @players[@mover_index()] }
+
+// Returns the highest scorers among those who stayed.
+pub fn Game.winners(self) -> List<Giant> {
+  stayers = @players.filter(player => not player.has_left)
+  leaders = stayers.filter(player => stayers.all(other => other.score <= player.score))
+  leaders.map(player => player.giant)
+}
+
+// Returns the giant who's standing on a square. The foot that's about to step is in the air.
+pub fn Game.standing_on(self, square: Square) -> Giant? {
+  for index, player in @players {
+    is_lifted = index == @mover_index()
+    if player.stance.planted is some(sole) and sole.covers(square) { return player.giant }
+    if not is_lifted and player.stance.trailing is some(sole) and sole.covers(square) {
+      return player.giant
+    }
+  }
+
+  none
+}
+
+// Returns where the mover's next foot would land.
+fn Game.landing(self, heel: Square, facing: Facing) -> Sole fails Misstep {
+  stance = @mover().stance
+  foot = Foot { side: stance.next_side(), heel, facing }
+  if stance.misstep(foot) is some(misstep) { fail misstep }
+  sole = foot.sole() else fail Misstep.off_board
+  if sole.presses.any(press => @standing_on(press.square) is not none) { fail Misstep.occupied }
+  sole
+}
+
+pub fn Game.legal_heels(self, facing: Facing) -> List<Square> {
+  var heels = List<Square>()
+  for heel in 0..area {
+    _ = @landing(heel, facing) catch _ { continue }
+    heels.push(heel)
+  }
+
+  heels
+}
+
+// Returns the plain as the mover's step would leave it.
+pub fn Game.preview(self, heel: Square, facing: Facing) -> Plain fails Misstep {
+  var after = copy @plain
+  after.stamp(@mover().giant, @landing(heel, facing))
+  after
+}
+
+pub fn Game.step(edit self, heel: Square, facing: Facing) -> Rainfall? fails Misstep {
+  require not @is_over()
+  claim if fails { identical(self, old self) }
+  claim @plain.ground.sum() == (old @plain).ground.sum()
+
+  // A step adds one footprint, which is the mover's, and is of the foot that didn't land last.
+  claim if succeeds {
+    @plain.footprints.last() is some(print)
+      and @plain.footprints == (old @plain).footprints + [print]
+      and print.maker == (old self).mover().giant
+      and print.sole.foot.side != (old self).mover().stance.planted?.foot.side
+      and @players[(old self).mover_index()].stance.planted == print.sole
+  }
+
+  sole = @landing(heel, facing)
+  index = @mover_index()
+  @players[index].stance.plant(sole)
+  @plain.stamp(@players[index].giant, sole)
+  @end_turn()
+}
+
+// Ends the mover's turn, which is a pass if they haven't stepped. A round's last turn brings rain.
+pub fn Game.end_turn(edit self) -> Rainfall? {
+  require not @is_over()
+  claim identical(@plain, old @plain)
+  claim @players.size == (old @players).size
+  claim every i in 0..@players.size { @players[i].stance == (old @players)[i].stance }
+
+  round = @round()
+  @turns_taken += 1
+  while @mover().has_left { @turns_taken += 1 }
+  if @round() == round { return none }
+
+  parties = storm.over(@plain).parties
+  gains = @players.map(player => storm.points(parties, @plain, player.giant))
+  for i, gain in gains { @players[i].score += gain }
+  Rainfall { round, gains }
+}
+
+// The giant walks off the plain for good, and its footprints stay.
+pub fn Game.leave(edit self, giant: Giant) -> Rainfall? {
+  claim identical(@plain, old @plain)
+
+  index = @players.find_where(player => player.giant == giant) else panic("not in this game")
+  @players[index].has_left = true
+  @players[index].stance = Stance()
+  if not @is_over() and index == @mover_index() { @end_turn() } else { none }
+}

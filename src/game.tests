@@ -1,0 +1,91 @@
+import random
+import ./samples { at }
+
+fn flat_game(players: Int) -> Game { Game(Giant.all[..players], Plain([0; area])) }
+
+fn Game.scores(self) -> List<Int> { @players.map(player => player.score) }
+
+test "everyone has one turn in each round, and the last turn equally often" {
+  count = each(2..5)
+  var game = flat_game(count), last_movers = List<Giant>()
+  for round in 1..=12 {
+    var movers = List<Giant>()
+    for turn in 1..=count {
+      movers.push(game.mover().giant)
+      expect game.end_turn()?.round == if turn == count { some(round) } else { none }
+    }
+
+    expect Giant.all[..count].all(giant => movers.has(giant))
+    last_movers.push(movers[count - 1])
+  }
+
+  expect game.is_over()
+  expect Giant.all[..count].all(giant => last_movers.count(last => last == giant) == 12 / count)
+  expect game.winners().size == count
+}
+
+test "each storm adds to the scores" {
+  var game = flat_game(2)
+  expect game.step(at("c6"), :north) is none
+  expect game.end_turn() == Rainfall { round: 1, gains: [4, 0] }
+  while not game.is_over() { _ = game.end_turn() }
+  expect game.scores() == [48, 0] and game.winners() == [:surt]
+}
+
+test "nobody treads on a standing foot, but a lifted one can land where it was" {
+  var game = flat_game(2)
+  _ = game.step(at("c6"), :north)
+  expect game.step(at("d7"), :north) fails :occupied
+  expect game.step(at("d2"), :north) fails :off_board
+  _ = game.step(at("c9"), :north)
+  expect game.step(at("e9"), :north) fails :occupied
+  _ = game.step(at("f9"), :north)
+  _ = game.step(at("f6"), :north)
+  expect game.step(at("c8"), :north) fails :occupied
+  _ = game.step(at("c6"), :north)
+}
+
+test "a player who leaves is skipped, and can't win" {
+  var game = flat_game(3)
+  _ = game.step(at("c6"), :north)
+  expect game.leave(:surt) is none
+  expect game.standing_on(at("c6")) is none
+  while not game.is_over() {
+    expect game.mover().giant != :surt
+    _ = game.end_turn()
+  }
+
+  expect game.scores() == [48, 0, 0] and game.winners() == [:thrym, :wade]
+}
+
+test "the storm still comes if the round's last mover leaves" {
+  var game = flat_game(3)
+  for _ in 0..2 { _ = game.end_turn() }
+  expect game.leave(:wade)?.round == 1
+  expect game.leave(:thrym) is none
+  expect game.is_over() and game.winners() == [:surt]
+}
+
+test "whole games of random steps keep the rules, and match their previews" {
+  seed = each(0..9)
+  var rng = random.new(u64(seed))
+  var game = Game(Giant.all[..2 + seed % 3], plain.with_swells(u64(seed)))
+  earth = game.plain.ground.sum()
+  while not game.is_over() {
+    steps = Facing.all.flat_map(way => game.legal_heels(way).map(square => (square, way)))
+    (heel, facing) = rng.choice(steps) else {
+      _ = game.end_turn()
+      continue
+    }
+
+    expected = game.preview(heel, facing)
+    _ = game.step(heel, facing)
+    expect game.plain == expected and game.plain.ground.sum() == earth
+  }
+
+  for giant in Giant.all {
+    for i, print in game.plain.footprints.filter(made => made.maker == giant) {
+      expect (print.sole.foot.side is :left) == (i % 2 == 0)
+    }
+  }
+}
