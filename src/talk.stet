@@ -1,22 +1,70 @@
-// Handles one connection.
+// Handles one connection: it sends what's in the guest's outbox, and obeys each line they type.
 import net
+import shared_state
 import tasks
 import server/listener
+import ./command
+import ./hall { Shared }
+import ./room { GuestId }
 
 const max_line_size = 256
 
+const greeting = """
+  Welcome to Lakes in Giant Footprints.
+  Type join to sit down, or help for the commands.
+
+  """
+
 pub const options: listener.Options = listener.Options {
+  idle_timeout: 60m,  // People wait for their friends to arrive.
+  read_timeout: 60s,
   shutdown_timeout: 4s,
-  limits: tasks.Limits { cpu: :per_slice(10s), memory: (1 << 20) + 16 * max_line_size },
+  files_per_connection: 0,
+  memory_per_connection: 2 * hall.max_outbox_size,
+  limits: tasks.Limits { cpu: :per_slice(10s), memory: 4 << 20 },
+}
+
+// However a connection ends, its Visit is dropped, and that gives up its seat.
+unique type Visit { guest: GuestId } cleanup dismiss(guest)
+
+fn dismiss(guest: GuestId) {
+  shared_state.change(Shared, (state, tx) => state.dismiss(edit tx, guest))
 }
 
 pub fn handle_connection(edit connection: listener.Connection) {
-  connection.send("Welcome to Lakes in Giant Footprints.\n")
+  visit = Visit { guest: shared_state.change(Shared, (state, _) => state.admit()) }
+  connection.send(greeting)
   loop {
+    outbox = shared_state.change(Shared, (state, _) => state.take_outbox(visit.guest))
+    connection.send(outbox.text)
+    if outbox.is_last { return }
+
     connection.mark_idle()
-    if connection.read_line(max_line_size) == "quit" { return connection.send("Goodbye.\n") }
-    connection.send("Sorry: that isn't a command.\n")
+    line = connection.read_line_or(
+      max_line_size,
+      hall.output_added.derive(visit.guest),
+      () => shared_state.read(Shared, state => state.has_output(visit.guest)),
+    ) catch :too_long {
+      connection.skip_line()
+      refuse(visit.guest, "that line is too long")
+      continue
+    }
+
+    obey(visit.guest, line else continue)
   }
+}
+
+// People mistype, so a bad line doesn't end the connection, which would forfeit their game.
+fn obey(guest: GuestId, line: [u8]) {
+  parsed = command.parse(line) catch mistake { return refuse(guest, mistake.reason) }
+  order = parsed else return
+  shared_state.change(Shared, (state, tx) => state.obey(edit tx, guest, order)) catch refusal {
+    refuse(guest, refusal.reason)
+  }
+}
+
+fn refuse(guest: GuestId, reason: Str) {
+  shared_state.change(Shared, (state, tx) => state.tell(edit tx, guest, "Sorry: {reason}.\n"))
 }
 
 // The listener calls this whenever a connection ends, unless handle_connection returned normally.

@@ -1,0 +1,112 @@
+// The state that all connections share: the guests, their outboxes and the rooms.
+import shared_state { SharedState, Table, Tx, Visitor }
+import tasks
+import ./command { Command, RoomName }
+import ./room { GuestId, Refusal, Room }
+
+// A guest who falls further behind than this is disconnected.
+pub const max_outbox_size = 128 << 10
+
+const max_rooms_listed = 50
+
+// Derive this from a guest's id, to wait for their outbox.
+pub const output_added = tasks.Notify.new()
+
+// What a guest has yet to be sent. If `is_last` is set, their connection ends after that.
+pub data Outbox { text: Text = "", is_last: Bool = false }
+
+data Guest { outbox: Outbox = Outbox {}, room: RoomName? = none }
+
+pub shared port Shared = SharedState<Hall>
+
+// A room lasts only while someone sits in it, so the limit on connections bounds both tables.
+pub type Hall {
+  guests: Table<GuestId, Guest> = Table(),
+  rooms: Table<RoomName, Room> = Table(),
+  last_guest: GuestId = 0,
+}
+
+fn Hall.visit_tables(edit self, edit visitor: Visitor) {
+  @guests.visit(edit visitor)
+  @rooms.visit(edit visitor)
+}
+
+pub fn new() -> SharedState<Hall> { shared_state.new(Hall {}, Hall.visit_tables) }
+
+pub fn Hall.admit(edit self) -> GuestId {
+  @last_guest += 1
+  @guests.put(@last_guest, Guest {})
+  @last_guest
+}
+
+pub fn Hall.dismiss(edit self, edit tx: Tx, guest: GuestId) {
+  if @guests.at(guest).room is some(name) { @leave(edit tx, guest, name) }
+  @guests.remove(guest)
+}
+
+pub fn Hall.has_output(self, guest: GuestId) -> Bool { @guests.at(guest).outbox.text != "" }
+
+pub fn Hall.take_outbox(edit self, guest: GuestId) -> Outbox {
+  replace(edit @guests.at_to_edit(guest).outbox, Outbox {})
+}
+
+pub fn Hall.tell(edit self, edit tx: Tx, guest: GuestId, text: Str) {
+  edit outbox = @guests.at_to_edit(guest).outbox
+  if outbox.is_last { return }
+  outbox.is_last = outbox.text.size + text.size > max_outbox_size
+  outbox.text.add(if outbox.is_last { "You fell too far behind. Goodbye.\n" } else { text })
+  tx.wake_all(output_added.derive(guest))
+}
+
+pub fn Hall.obey(edit self, edit tx: Tx, guest: GuestId, order: Command) {
+  match order {
+    :help => @tell(edit tx, guest, command.help)
+    :rooms => @tell(edit tx, guest, @list_open_rooms())
+    :join(name) => @join(edit tx, guest, name)
+    :leave => @leave(edit tx, guest, @room_of(guest))
+    :quit => {
+      @tell(edit tx, guest, "Goodbye.\n")
+      @guests.at_to_edit(guest).outbox.is_last = true
+    }
+  }
+}
+
+fn Hall.room_of(self, guest: GuestId) -> RoomName {
+  @guests.at(guest).room else fail Refusal.not_seated
+}
+
+fn Hall.join(edit self, edit tx: Tx, guest: GuestId, name: RoomName) {
+  if @guests.at(guest).room is not none { fail Refusal.already_seated }
+  @rooms.get_or_insert(name, Room()).join(guest)
+  @guests.at_to_edit(guest).room = name
+  @deliver(edit tx, name)
+}
+
+fn Hall.leave(edit self, edit tx: Tx, guest: GuestId, name: RoomName) {
+  @rooms.at_to_edit(name).leave(guest)
+  @guests.at_to_edit(guest).room = none
+  @deliver(edit tx, name)
+  if @rooms.at(name).head_count() == 0 { @rooms.remove(name) }
+}
+
+// Moves what a room has to say into its guests' outboxes.
+fn Hall.deliver(edit self, edit tx: Tx, name: RoomName) {
+  for message in @rooms.at_to_edit(name).take_messages() {
+    @tell(edit tx, message.to, message.text)
+  }
+}
+
+fn Hall.list_open_rooms(self) -> Text {
+  names = @rooms.keys_where((_, one) => one.is_open()).sorted()
+  if names.is_empty() {
+    return "No room is waiting for players. Type join ROOM to make one.\n"
+  }
+
+  var out = ""
+  for name in names.first_items(max_rooms_listed) {
+    out.add("{name}: {@rooms.at(name).head_count()} waiting\n")
+  }
+
+  if names.size > max_rooms_listed { out.add("and {names.size - max_rooms_listed} more\n") }
+  out
+}
