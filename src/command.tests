@@ -1,5 +1,9 @@
+import ./samples { at }
+
 expect parse("  JOIN\tFen-2 ") == :join("fen-2")
 expect parse("join") == :join("plain")
+expect parse("Step G8 north") == :play(:step(at("g8"), :north))
+expect parse("try n14 w") == :play(:preview(at("n14"), :west))
 expect parse(" ") is none
 expect parse("dance") fails :unknown
 
@@ -10,3 +14,10 @@ test "a room's name is short and plain" {
 test "no line makes the parser panic" (line: List<u8>) {
   _ = parse(line) catch _ { none }
 }
+
+test "a step needs one square and one direction" {
+  line = each("step", "step g8", "step z8 n", "step g8 up", "step g8 ne", "try g8 n n")
+  expect parse(line) fails :bad_step
+}
+
+expect (help + rules).lines().all(line => line.size <= 80)

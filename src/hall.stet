@@ -61,9 +61,15 @@ pub fn Hall.tell(edit self, edit tx: Tx, guest: GuestId, text: Str) {
 pub fn Hall.obey(edit self, edit tx: Tx, guest: GuestId, order: Command) {
   match order {
     :help => @tell(edit tx, guest, command.help)
+    :rules => @tell(edit tx, guest, command.rules)
     :rooms => @tell(edit tx, guest, @list_open_rooms())
     :join(name) => @join(edit tx, guest, name)
     :leave => @leave(edit tx, guest, @room_of(guest))
+    :play(action) => {
+      name = @room_of(guest)
+      @rooms.at_to_edit(name).play(guest, action)
+      @deliver(edit tx, name)
+    }
     :quit => {
       @tell(edit tx, guest, "Goodbye.\n")
       @guests.at_to_edit(guest).outbox.is_last = true

@@ -77,3 +77,78 @@ test "of five who join at once, four get a giant each" with scenarios {
     }
   })
 }
+
+// Seats the named connections in order, starts their game, and discards what they've been sent.
+fn start_game(players: [Str]) {
+  for player in players { _ = send(player, "join\n") }
+  _ = send(players[0], "start\n")
+  for player in players[1..] { _ = receive(player) }
+}
+
+test "a game needs two players, and takes no more once it has started" with scenarios {
+  with_server(() => {
+    _ = send("a", "join\n")
+    expect send("a", "start\n") == "Sorry: a game needs at least two players.\n"
+    expect send("a", "step g8 n\n").starts_with("Sorry: there's no game yet")
+    _ = send("b", "join\nstart\n")
+    expect send("b", "start\n") == "Sorry: the game has already started.\n"
+    expect send("c", "join\n").contains("Sorry: that room is in the middle of a game")
+    expect send("c", "rooms\n").starts_with("No room is waiting")
+  })
+}
+
+test "two players play to the end, and can play again" with scenarios {
+  with_server(() => {
+    start_game(["a", "b"])
+    expect send("b", "step g8 n\npass\n") == "Sorry: it isn't your turn.\n".repeat(2)
+    expect send("a", "step g1 n\n") == "Sorry: the whole foot has to land on the board.\n"
+    expect send("a", "try g8 n\n").starts_with("If you stepped there:")
+    expect send("a", "moves\n").starts_with("north: a3 b3 c3")
+    expect receive("b") == ""
+
+    _ = send("a", "step g8 n\n")
+    seen = receive("b")
+    expect seen.starts_with("Surt stamps: left heel on g8, toes north.\n")
+    expect seen.ends_with("Your turn, left foot: step, try, moves or pass.\n")
+
+    first_storm = send("b", "step c3 e\n")
+    expect first_storm.contains("Storm 1 of 12") and first_storm.contains("Your turn, right foot")
+    expect send("b", "score\n").ends_with("Round 2 of 12: Thrym to step.\n")
+
+    var transcript = receive("a")
+    for turn in 2..24 {
+      is_surts = turn % 4 is 0 | 3
+      if not is_surts { _ = send("b", "pass\n") }
+      transcript.add(send("a", if is_surts { "pass\n" } else { "" }))
+    }
+
+    expect transcript.count("\nStorm ") == 12 and transcript.count("Game over") == 1
+    expect send("a", "start\n").contains("Round 1 of 12: Surt to step.")
+  })
+}
+
+test "when everyone steps on one square at once, only the mover does" with scenarios {
+  with_server(() => {
+    players = ["a", "b", "c"]
+    start_game(players)
+    replies = simulate(only: [], () => tasks.map(players, player => send(player, "step g8 n\n")))
+    for i, player in players {
+      seen = replies[i] + receive(player)
+      expect seen.count(" stamps") == 1 and seen.contains("Surt stamps")
+      expect seen.contains("Sorry") == (i > 0)
+    }
+  })
+}
+
+test "a game goes on without a player who drops out, until one is left" with scenarios {
+  with_server(() => {
+    start_game(["a", "b", "c", "d"])
+    close("d")
+    expect receive("b") == "Ymir leaves.\n"
+    close("a")
+    expect receive("b").contains("Your turn")
+    _ = send("c", "leave\n")
+    expect receive("b").contains("Game over: Thrym wins!")
+    expect send("c", "join\nstart\n").contains("Round 1 of 12: Thrym to step.")
+  })
+}

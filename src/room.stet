@@ -1,5 +1,12 @@
-// One room: who sits in it, and what each of them is told.
+// One room: who sits in it, the game that they play, and what each of them is told.
+import ./command { Action }
+import ./foot { Facing, Foot }
+import ./game { Game, Rainfall }
 import ./giant { Giant }
+import ./grid { Square }
+import ./plain
+import ./stance { Misstep }
+import ./view
 
 // Identifies a connection. It's never used again.
 pub type GuestId = Int
@@ -10,21 +17,28 @@ pub table Refusal | reason: Str {
   not_seated      | "you aren't in a room. Type join"
   already_seated  | "you're already in a room. Type leave first"
   room_is_full    | "that room is full. Join another, as in: join fen"
+  room_is_busy    | "that room is in the middle of a game. Join another, as in: join fen"
+  too_few_players | "a game needs at least two players"
+  already_started | "the game has already started"
+  no_game         | "there's no game yet. Type start when everyone is here"
+  not_your_turn   | "it isn't your turn"
 }
 
 data Seat { guest: GuestId, giant: Giant }
 
-pub type Room { seats: List<Seat> = [], unsent: List<Message> = [] }
+// `game` is dropped as soon as it's over.
+pub type Room { seats: List<Seat> = [], game: Game? = none, unsent: List<Message> = [] }
 
 pub fn Room.new() -> Room { Room {} }
 
 pub fn Room.head_count(self) -> Int { @seats.size }
 
-pub fn Room.is_open(self) -> Bool { @free_giant() is not none }
+pub fn Room.is_open(self) -> Bool { @game is none and @free_giant() is not none }
 
 pub fn Room.take_messages(edit self) -> List<Message> { replace(edit @unsent, []) }
 
 pub fn Room.join(edit self, guest: GuestId) fails Refusal {
+  if @game is not none { fail Refusal.room_is_busy }
   giant = @free_giant() else fail Refusal.room_is_full
   @announce("{giant.title} joins.\n")
   @seats.push(Seat { guest, giant })
@@ -37,7 +51,93 @@ pub fn Room.leave(edit self, guest: GuestId) {
   @tell(guest, "You leave the room.\n")
   @seats.retain(seat => seat.guest != guest)
   @announce("{giant.title} leaves.\n")
-  @announce_company()
+
+  edit game = @game else return @announce_company()
+  was_mover = game.mover().giant == giant
+  rain = game.leave(giant)
+  if was_mover or game.is_over() { @move_on(rain) }
+}
+
+pub fn Room.play(edit self, guest: GuestId, action: Action) fails Refusal | Misstep {
+  // Nobody moves out of turn, or moves someone else's giant.
+  claim if succeeds and action is :step(_, _) | :pass {
+    old @game is some(game) and (old @seats).has(Seat { guest, giant: game.mover().giant })
+  }
+
+  // A refusal changes nothing, and nor does looking or trying.
+  claim if fails { identical(self, old self) }
+  claim if action is not :start | :step(_, _) | :pass { identical(@game, old @game) }
+
+  // Nobody can wipe out a game by starting another.
+  claim if action is :start and old @game is not none { fails }
+
+  match action {
+    :start => @start()
+    :step(heel, facing) => @step(guest, heel, facing)
+    :pass => {
+      _ = @game_on_turn_of(guest)
+      @pass("stands still")
+    }
+    :preview(heel, facing) => {
+      game = @game_on_turn_of(guest)
+      @tell(guest, view.preview(game, game.preview(heel, facing)))
+    }
+    :moves => @tell(guest, view.moves(@game_on_turn_of(guest)))
+    :map => @tell(guest, view.map(@current_game(), @current_game().plain))
+    :ground => @tell(guest, view.ground(@current_game().plain))
+    :lakes => @tell(guest, view.lakes(@current_game().plain))
+    :score => @tell(guest, view.scores(@current_game()) + view.whose_turn(@current_game()))
+  }
+}
+
+fn Room.current_game(self) -> read Game { @game else fail Refusal.no_game }
+
+fn Room.game_on_turn_of(self, guest: GuestId) -> read Game {
+  game = @current_game()
+  if game.mover().giant != @giant_of(guest) { fail Refusal.not_your_turn }
+  game
+}
+
+fn Room.start(edit self) {
+  if @game is not none { fail Refusal.already_started }
+  if @seats.size < 2 { fail Refusal.too_few_players }
+  @game = Game(@seats.map(seat => seat.giant), plain.with_swells(u64(Random.below(1 << 32))))
+  @announce("The giants come to the plain.\n")
+  @move_on(none)
+}
+
+fn Room.step(edit self, guest: GuestId, heel: Square, facing: Facing) {
+  var game = copy @game_on_turn_of(guest)
+  foot = Foot { side: game.mover().stance.next_side(), heel, facing }
+  rain = game.step(heel, facing)
+  @game = game
+  @announce("{@giant_of(guest).title} stamps: {view.foot(foot)}.\n")
+  @move_on(rain)
+}
+
+fn Room.pass(edit self, how: Str) {
+  edit game = @game else panic("there's no turn to pass")
+  giant = game.mover().giant
+  rain = game.end_turn()
+  @announce("{giant.title} {how}.\n")
+  @move_on(rain)
+}
+
+// Shows the board and any storm, and then begins the next turn or ends the game.
+fn Room.move_on(edit self, rain: Rainfall?) {
+  game = @game else panic("there's no game to move on")
+  @announce("\n" + view.map(game, game.plain))
+  if rain is some(rainfall) { @announce(view.rainfall(game, rainfall)) }
+  if game.is_over() {
+    @announce("\n" + view.outcome(game))
+    @game = none
+    return @announce_company()
+  }
+
+  @announce("\n" + view.whose_turn(game))
+  mover =
+    @seats.first_where(seat => seat.giant == game.mover().giant) else panic("the mover has left")
+  @tell(mover.guest, view.prompt(game))
 }
 
 fn Room.free_giant(self) -> Giant? {

@@ -5,13 +5,14 @@ import tasks
 import server/listener
 import ./command
 import ./hall { Shared }
-import ./room { GuestId }
+import ./room { GuestId, Refusal }
+import ./stance { Misstep }
 
 const max_line_size = 256
 
 const greeting = """
   Welcome to Lakes in Giant Footprints.
-  Type join to sit down, or help for the commands.
+  Type join to sit down, rules to learn the game, or help for the commands.
 
   """
 
@@ -59,7 +60,10 @@ fn obey(guest: GuestId, line: [u8]) {
   parsed = command.parse(line) catch mistake { return refuse(guest, mistake.reason) }
   order = parsed else return
   shared_state.change(Shared, (state, tx) => state.obey(edit tx, guest, order)) catch refusal {
-    refuse(guest, refusal.reason)
+    match refusal {
+      Refusal(why) => refuse(guest, why.reason)
+      Misstep(why) => refuse(guest, why.reason)
+    }
   }
 }
 
