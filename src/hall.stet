@@ -33,6 +33,28 @@ fn Hall.visit_tables(edit self, edit visitor: Visitor) {
 
 pub fn new() -> SharedState<Hall> { shared_state.new(Hall {}, Hall.visit_tables) }
 
+// Passes for each player who takes longer than `turn_time`, until the server stops.
+pub fn keep_games_moving(turn_time: Duration) {
+  while tasks.sleep(1s) is :woke {
+    now = Clock.monotonic()
+    overdue = shared_state.read(
+      Shared,
+      hall => hall.rooms.keys_where((_, one) => one.is_overdue(now, turn_time)),
+    )
+    for name in overdue {
+      tasks.isolated(() => {
+        shared_state.change(Shared, (hall, tx) => {
+          edit late = hall.rooms.get_to_edit(name) else return
+          late.pass_if_overdue(now, turn_time)
+          hall.deliver(edit tx, name)
+        })
+      }) catch why {
+        Log.line("couldn't end a late turn: {why}")
+      }
+    }
+  }
+}
+
 pub fn Hall.admit(edit self) -> GuestId {
   @last_guest += 1
   @guests.put(@last_guest, Guest {})
@@ -42,6 +64,10 @@ pub fn Hall.admit(edit self) -> GuestId {
 pub fn Hall.dismiss(edit self, edit tx: Tx, guest: GuestId) {
   if @guests.at(guest).room is some(name) { @leave(edit tx, guest, name) }
   @guests.remove(guest)
+}
+
+pub fn Hall.is_playing(self, guest: GuestId) -> Bool {
+  @guests.at(guest).room is some(name) and @rooms.at(name).is_playing()
 }
 
 pub fn Hall.has_output(self, guest: GuestId) -> Bool { @guests.at(guest).outbox.text != "" }

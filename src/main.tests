@@ -1,6 +1,6 @@
 // These tests run the real main on a simulated network and clock.
 import tasks
-import server/scenarios { checkpoint, close, send_sigterm, write_bytes }
+import server/scenarios { checkpoint, close, send_sigterm, wait, write_bytes }
 
 fn with_server(scenario: fn()) {
   scenarios.run(main, settings: ["--listen", "127.0.0.1:8090"], scenario)
@@ -150,5 +150,28 @@ test "a game goes on without a player who drops out, until one is left" with sce
     _ = send("c", "leave\n")
     expect receive("b").contains("Game over: Thrym wins!")
     expect send("c", "join\nstart\n").contains("Round 1 of 12: Thrym to step.")
+  })
+}
+
+test "a slow player's turn is passed, however much they look around" with scenarios {
+  with_server(() => {
+    start_game(["a", "b"])
+    wait(290s)
+    _ = send("a", "map\ntry g8 n\nstep g1 n\n")
+    expect receive("b") == ""
+    wait(10s)
+    expect receive("b").starts_with("Surt runs out of time, and stands still.\n")
+    wait(290s)
+    expect send("b", "pass\n").starts_with("Thrym stands still.\n")
+  })
+}
+
+test "silence disconnects an onlooker, but not a player in a long game" with scenarios {
+  scenarios.run(main, settings: ["--listen", "127.0.0.1:8090", "--turn-time", "2h"], () => {
+    start_game(["a", "b"])
+    _ = send("c", "rooms\n")
+    wait(61m)
+    expect receive("c") == "You've been silent for too long. Goodbye.\n"
+    expect send("a", "pass\n").ends_with("Round 1 of 12: Thrym to step.\n")
   })
 }

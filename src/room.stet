@@ -27,13 +27,20 @@ pub table Refusal | reason: Str {
 data Seat { guest: GuestId, giant: Giant }
 
 // `game` is dropped as soon as it's over.
-pub type Room { seats: List<Seat> = [], game: Game? = none, unsent: List<Message> = [] }
+pub type Room {
+  seats: List<Seat> = [],
+  game: Game? = none,
+  turn_began: MonotonicTime = MonotonicTime.distant_past(),
+  unsent: List<Message> = [],
+}
 
 pub fn Room.new() -> Room { Room {} }
 
 pub fn Room.head_count(self) -> Int { @seats.size }
 
 pub fn Room.is_open(self) -> Bool { @game is none and @free_giant() is not none }
+
+pub fn Room.is_playing(self) -> Bool { @game is not none }
 
 pub fn Room.take_messages(edit self) -> List<Message> { replace(edit @unsent, []) }
 
@@ -90,6 +97,14 @@ pub fn Room.play(edit self, guest: GuestId, action: Action) fails Refusal | Miss
   }
 }
 
+pub fn Room.is_overdue(self, now: MonotonicTime, turn_time: Duration) -> Bool {
+  @is_playing() and now - @turn_began >= turn_time
+}
+
+pub fn Room.pass_if_overdue(edit self, now: MonotonicTime, turn_time: Duration) {
+  if @is_overdue(now, turn_time) { @pass("runs out of time, and stands still") }
+}
+
 fn Room.current_game(self) -> read Game { @game else fail Refusal.no_game }
 
 fn Room.game_on_turn_of(self, guest: GuestId) -> read Game {
@@ -134,6 +149,7 @@ fn Room.move_on(edit self, rain: Rainfall?) {
     return @announce_company()
   }
 
+  @turn_began = Clock.monotonic()
   @announce("\n" + view.whose_turn(game))
   mover =
     @seats.first_where(seat => seat.giant == game.mover().giant) else panic("the mover has left")

@@ -40,6 +40,9 @@ pub fn handle_connection(edit connection: listener.Connection) {
     connection.send(outbox.text)
     if outbox.is_last { return }
 
+    // A player may wait a long time for their turn, and the turn timer ends every game.
+    is_playing = shared_state.read(Shared, state => state.is_playing(visit.guest))
+    connection.idle_timeout = if is_playing { forever } else { options.idle_timeout }
     connection.mark_idle()
     line = connection.read_line_or(
       max_line_size,
