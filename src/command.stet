@@ -14,7 +14,7 @@ pub const help = """
   moves              list where your heel can land
   pass               stand still this turn
   map                show the depths that a storm would leave now
-  ground             show the ground's height, even under water
+  ground             show every square's height and maker, wet or dry
   lakes              show who would bathe, and who would score
   score              show the score, and whose turn it is
   leave              leave your room, and give up any game

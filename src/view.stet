@@ -7,7 +7,7 @@ import ./plain { Plain }
 import ./storm { Party }
 import ./water
 
-const legend = "~3 water 3 deep   +1 -1 . dry ground   s t w y maker   * shared   S standing\n"
+const legend = "~~3 depth   s t w y its maker   * several   S T W Y feet   +1 . -1 dry ground\n"
 
 // Draws the board. `cell` gives each square's figure, and the letter that follows it.
 fn board(cell: fn(Square) -> (Text, Text)) -> Text {
@@ -42,14 +42,20 @@ fn makers_mark(plain: Plain, square: Square) -> Text {
 pub fn map(game: Game, plain: Plain) -> Text {
   depth = water.depths(plain.ground)
   drawn = board(square => {
-    figure = if depth[square] > 0 { "~{depth[square]}" } else { height(plain.ground[square]) }
-    (figure, game.standing_on(square)?.mark.upper_ascii() else makers_mark(plain, square))
+    standing = game.standing_on(square)?.mark.upper_ascii()
+    if depth[square] > 0 {
+      ("~" + "{depth[square]}".pad_start(2, '~'), standing else makers_mark(plain, square))
+    } else {
+      (height(plain.ground[square]), standing else " ")
+    }
   })
 
   drawn + legend
 }
 
-pub fn ground(plain: Plain) -> Text { board(square => (height(plain.ground[square]), " ")) }
+pub fn ground(plain: Plain) -> Text {
+  board(square => (height(plain.ground[square]), makers_mark(plain, square)))
+}
 
 fn party_line(party: Party, plain: Plain) -> Text {
   paid = Giant.all.filter(giant => party.points(plain, giant) > 0)

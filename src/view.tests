@@ -13,12 +13,12 @@ test "the map shows depths, rims and standing feet" {
   expect map(game, game.plain).lines()[..6].map(line => line[..21]) == [
     "     a    b    c    d",
     " 1   .   +1   +1    .",
-    " 2  +1   ~2S  ~2S  +1",
-    " 3  +1   ~3S  ~3S  +1",
-    " 4  +1   ~4S  +1    .",
+    " 2  +1  ~~2S ~~2S  +1",
+    " 3  +1  ~~3S ~~3S  +1",
+    " 4  +1  ~~4S  +1    .",
     " 5   .   +1    .    .",
   ]
-  expect ground(game.plain).lines()[4].starts_with(" 4  +1   -3   +1    .")
+  expect ground(game.plain).lines()[4].starts_with(" 4  +1   -3s  +1    .")
 }
 
 test "the map marks makers, and the squares that they share" {

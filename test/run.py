@@ -47,7 +47,8 @@ class Player:
 
 
 def read_ground(player):
-    return {at: 0 if cell == "." else int(cell) for at, cell in player.board("ground").items()}
+    cells = player.board("ground").items()
+    return {at: int(cell.rstrip("stwy*").replace(".", "0")) for at, cell in cells}
 
 
 def read_depths(player):
