@@ -56,8 +56,14 @@ pub fn Foot.sole(self) -> Sole? {
 
 pub fn Sole.covers(self, square: Square) -> Bool { @presses.any(press => press.square == square) }
 
+pub spec fn Sole.borders(self, square: Square) -> Bool {
+  not @covers(square) and any press in @presses { grid.touches(press.square, square) }
+}
+
 // Returns the squares that touch the sole, in reading order.
 pub fn Sole.rim(self) -> List<Square> {
+  claim every square in result { @borders(square) }
+
   var rim = List<Square>()
   for press in @presses {
     for other in grid.neighbors(press.square) {

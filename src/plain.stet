@@ -39,12 +39,25 @@ pub fn Plain.stamp(edit self, maker: Giant, sole: Sole) {
   // No earth is made or lost.
   claim @ground.sum() == (old @ground).sum()
 
+  // Ground sinks only under the foot, and rises only beside it.
+  claim every square in 0..area {
+    if @ground[square] < (old @ground)[square] { sole.covers(square) }
+  }
+
+  claim every square in 0..area {
+    if @ground[square] > (old @ground)[square] { sole.borders(square) }
+  }
+
   // The new footprint is its maker's, and no earlier one is lost or changes hands.
   claim @footprints == old @footprints + [Footprint { maker, sole }]
 
   var loose_earth = 0
   for press in sole.presses {
     invariant loose_earth >= 0 and @ground.sum() + loose_earth == (old @ground).sum()
+    invariant every square in 0..area { @ground[square] <= (old @ground)[square] }
+    invariant every square in 0..area {
+      sole.covers(square) or @ground[square] == (old @ground)[square]
+    }
 
     @ground[press.square] -= press.sinking
     loose_earth += press.sinking
@@ -53,6 +66,13 @@ pub fn Plain.stamp(edit self, maker: Giant, sole: Sole) {
   rim = sole.rim()
   for dealt in 0..loose_earth {
     invariant @ground.sum() + loose_earth - dealt == (old @ground).sum()
+    invariant every square in 0..area {
+      sole.covers(square) or @ground[square] >= (old @ground)[square]
+    }
+
+    invariant every square in 0..area {
+      sole.borders(square) or @ground[square] <= (old @ground)[square]
+    }
 
     @ground[rim[dealt % rim.size]] += 1
   }

@@ -124,6 +124,8 @@ fn Room.start(edit self) {
 fn Room.step(edit self, guest: GuestId, heel: Square, facing: Facing) {
   var game = copy @game_on_turn_of(guest)
   foot = Foot { side: game.mover().stance.next_side(), heel, facing }
+
+  // allow(slow-guard): it counts four players at most.
   rain = game.step(heel, facing)
   @game = game
   @announce("{@giant_of(guest).title} stamps: {view.foot(foot)}.\n")
