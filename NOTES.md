@@ -12,3 +12,16 @@
 5. A giant alternates left and right feet, and nobody moves out of turn.
 6. A step that's refused, or only tried, changes nothing.
 7. Nobody can hold up my game by going silent or leaving.
+
+## Other rules
+- Players get the giants Surt, Thrym, Wade and Ymir, whichever is the first that's free. They move in the order that they joined, and each round is opened by the next player along. So with two players, each moves twice running, once on either side of a storm.
+- Each game's plain is 14 by 14, and level apart from four low swells at random places.
+- Where the edge cuts a rim short, its earth is dealt out over the rest of the rim in reading order.
+- A player may always pass, and then keeps the same foot for their next turn.
+- The map always shows the water that a storm would leave now, so no water is carried over between storms.
+- A lake is named after its first square in reading order. Water outside any footprint counts toward a lake's size, but its bathers score for nobody.
+- Anyone in a room may start its game, and nobody can join until it ends. The players then keep their seats, and can start another.
+- A player who leaves is skipped and can't win, though their footprints stay and still score. When only one player is left, that player wins at once. Players who tie share the win.
+- Commands ignore case. A mistyped line, or one of over 256 bytes, gets a reply that begins `Sorry:`, and the connection stays open.
+- A connection is closed after an hour of silence outside a game, after a minute partway through a line or without reading, or when it falls 128 KiB behind.
+- `rooms` lists the first 50 rooms that can be joined, and counts the rest.
