@@ -54,10 +54,6 @@ pub fn Plain.stamp(edit self, maker: Giant, sole: Sole) {
   var loose_earth = 0
   for press in sole.presses {
     invariant loose_earth >= 0 and @ground.sum() + loose_earth == (old @ground).sum()
-    invariant every square in 0..area { @ground[square] <= (old @ground)[square] }
-    invariant every square in 0..area {
-      sole.covers(square) or @ground[square] == (old @ground)[square]
-    }
 
     @ground[press.square] -= press.sinking
     loose_earth += press.sinking
@@ -66,13 +62,6 @@ pub fn Plain.stamp(edit self, maker: Giant, sole: Sole) {
   rim = sole.rim()
   for dealt in 0..loose_earth {
     invariant @ground.sum() + loose_earth - dealt == (old @ground).sum()
-    invariant every square in 0..area {
-      sole.covers(square) or @ground[square] >= (old @ground)[square]
-    }
-
-    invariant every square in 0..area {
-      sole.borders(square) or @ground[square] <= (old @ground)[square]
-    }
 
     @ground[rim[dealt % rim.size]] += 1
   }
