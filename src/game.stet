@@ -96,6 +96,12 @@ pub fn Game.step(edit self, heel: Square, facing: Facing) -> Rainfall? fails Mis
       and @players[(old self).mover_index()].stance.planted == print.sole
   }
 
+  // Nobody else's feet move.
+  claim @players.size == (old @players).size
+  claim every i in 0..@players.size {
+    i == (old self).mover_index() or @players[i].stance == (old @players)[i].stance
+  }
+
   sole = @landing(heel, facing)
   index = @mover_index()
   @players[index].stance.plant(sole)
@@ -124,6 +130,10 @@ pub fn Game.end_turn(edit self) -> Rainfall? {
 // The giant walks off the plain for good, and its footprints stay.
 pub fn Game.leave(edit self, giant: Giant) -> Rainfall? {
   claim identical(@plain, old @plain)
+  claim @players.size == (old @players).size
+  claim every i in 0..@players.size {
+    @players[i].has_left or @players[i].stance == (old @players)[i].stance
+  }
 
   index = @players.find_where(player => player.giant == giant) else panic("not in this game")
   @players[index].has_left = true
