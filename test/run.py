@@ -6,9 +6,11 @@ import re
 import socket
 import subprocess
 from concurrent.futures import ThreadPoolExecutor
+from itertools import zip_longest
+
+from referee import SIDE, WAYS, Referee, flood, name
 
 PORT = int(os.environ["PORT"])
-SIDE = 14
 GIANTS = ["Surt", "Thrym", "Wade", "Ymir"]
 
 
@@ -56,47 +58,66 @@ def read_depths(player):
     return {at: int(re.sub(r"\D", "", cell)) if cell[0] == "~" else 0 for at, cell in cells}
 
 
-def flood(ground):
-    """Works out the depths by letting the sea in over the lowest shore, a square at a time."""
-    shore = {at: height for at, height in ground.items() if 0 in at or SIDE - 1 in at}
-    depths = {}
-    while shore:
-        x, y = min(shore, key=shore.get)
-        level = shore.pop((x, y))
-        depths[x, y] = level - ground[x, y]
-        for at in [(x - 1, y), (x + 1, y), (x, y - 1), (x, y + 1)]:
-            if at in ground and at not in depths:
-                shore.setdefault(at, max(level, ground[at]))
-    return depths
+def take_turn(rng, mover, referee, may_pass):
+    """Checks the board and the steps that the mover is shown, and returns the reply to a move."""
+    assert read_ground(mover) == referee.ground
+    assert read_depths(mover) == flood(referee.ground)
+
+    steps = referee.legal_steps()
+    offers = [line.split(":") for line in mover.ask("moves") if ":" in line]
+    offered = [(heel, way.strip()) for way, heels in offers for heel in heels.split()]
+    assert offered == [(name(heel), way) for heel, way in steps]
+
+    # The referee isn't told of a step that's tried or refused, so neither may change anything.
+    heel, way = rng.choice(list(referee.ground)), rng.choice(list(WAYS))
+    if (heel, way) in steps:
+        assert mover.ask(f"try {name(heel)} {way}")[0] == "If you stepped there:"
+    else:
+        assert mover.ask(f"step {name(heel)} {way}")[0].startswith("Sorry")
+
+    if not steps or (may_pass and rng.random() < 0.2):
+        referee.end_turn()
+        return mover.ask("pass")
+    heel, way = rng.choice(steps)
+    referee.step(heel, way)
+    return mover.ask(f"step {name(heel)} {way}")
 
 
-def play_game(number):
-    """Plays random steps to the end, and checks the earth, water and score that players see."""
+def play_game(number, is_restless):
+    """Plays random steps to the end, beside a referee. Restless players also pass and leave."""
     rng = random.Random(number)
     players = {giant: Player() for giant in GIANTS[: 2 + number % 3]}
     for player in players.values():
         player.ask(f"join room-{number}")
-    heard = players["Surt"].ask("start")
-    earth = sum(read_ground(players["Surt"]).values())
+    witness = rng.choice(list(players.values()))  # stays to the end
+    players["Surt"].ask("start")
+    witness.ask("")
+    heard = witness.ask("score")[-1:]
+    referee = Referee(list(players), read_ground(witness))
+    earth = sum(referee.ground.values())
 
-    while not any(line.startswith("Game over") for line in heard):
-        mover = players[[line for line in heard if line.startswith("Round")][-1].split()[4]]
+    while not referee.is_over():
+        turn = [line for line in heard if line.startswith("Round")][-1]
+        assert turn == f"Round {referee.round} of 12: {referee.mover()} to step."
+        leaver = rng.choice(referee.stayers)
+        if is_restless and players[leaver] is not witness and rng.random() < 0.08:
+            players[leaver].ask("leave")
+            referee.leave(leaver)
+            heard += witness.ask("")
+            continue
+
+        mover = players[referee.mover()]
         mover.ask("")
-        ground = read_ground(mover)
-        assert sum(ground.values()) == earth
-        assert read_depths(mover) == flood(ground)
-
-        offers = [line.split(":") for line in mover.ask("moves") if ":" in line]
-        steps = [f"step {heel} {way}" for way, heels in offers for heel in heels.split()]
-        reply = mover.ask(rng.choice(steps or ["pass"]))
+        assert sum(read_ground(mover).values()) == earth
+        reply = take_turn(rng, mover, referee, is_restless)
         assert not reply[0].startswith("Sorry"), reply
-        heard += reply if mover is players["Surt"] else players["Surt"].ask("")
+        heard += reply if mover is witness else witness.ask("")
 
-    assert sum(line.startswith("Storm") for line in heard) == 12
-    parties = "\n".join(line for line in heard if re.search("paddlers|swimmers|divers", line))
-    gains = {giant: re.findall(giant + r" \+(\d+)", parties) for giant in players}
-    totals = [f"{giant} {sum(map(int, gains[giant]))}" for giant in players]
-    assert [line for line in heard if line.startswith("Score")][-1] == f"Score: {', '.join(totals)}"
+    reports = [line for line in heard if re.match(r"Storm|Lake|Score|  \d+ [a-z]+ers", line)]
+    for shown, expected in zip_longest(reports, referee.reports):
+        assert shown == expected, f"game {number} showed {shown!r}, and not {expected!r}"
+    assert [line for line in heard if line.startswith("Game over")] == [referee.outcome()]
+    assert is_restless or sum(line.startswith("Storm") for line in heard) == 12
     for player in players.values():
         player.quit()
 
@@ -114,7 +135,7 @@ def main():
         try:
             assert server.stdout.readline().startswith("listening on")
             with ThreadPoolExecutor(30) as pool:
-                list(pool.map(play_game, range(30)))
+                list(pool.map(play_game, range(48), [False] * 30 + [True] * 18))
             send_too_much()
             server.terminate()
             assert server.wait(timeout=20) == 0
