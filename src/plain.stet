@@ -33,6 +33,13 @@ pub fn Plain.is_maker(self, giant: Giant, square: Square) -> Bool {
   @footprints.any(print => print.maker == giant and print.sole.covers(square))
 }
 
+// What the place at index `i` gets, when `earth` is dealt out over `places`.
+spec fn share(earth: Int, places: Int, i: Int) -> Int {
+  require places > 0
+
+  earth / places + Int(i < earth % places)
+}
+
 // Presses a hollow, and deals its earth out around the rim. Inland, that raises each square of the
 // rim by one. Where the board's edge cuts the rim short, the rest of it takes more.
 pub fn Plain.stamp(edit self, maker: Giant, sole: Sole) {
@@ -48,11 +55,31 @@ pub fn Plain.stamp(edit self, maker: Giant, sole: Sole) {
     if @ground[square] > (old @ground)[square] { sole.borders(square) }
   }
 
+  // The hollow has the foot's whole shape and depth.
+  claim every square in 0..area {
+    sole.borders(square) or @ground[square] == (old @ground)[square] - sole.foot.sinking_at(square)
+  }
+
+  // The rim shares the nine of earth evenly, and its first squares take what's left over.
+  claim every i, square in sole.rim() {
+    @ground[square] == (old @ground)[square] + share(9, sole.rim().size, i)
+  }
+
   // The new footprint is its maker's, and no earlier one is lost or changes hands.
   claim @footprints == old @footprints + [Footprint { maker, sole }]
 
   var loose_earth = 0
-  for press in sole.presses {
+  for at, press in sole.presses {
+    invariant loose_earth == sole.presses[..at].sum(done => done.sinking)
+    invariant every square in 0..area {
+      (old @ground)[square] - @ground[square]
+        == if any i in 0..at { sole.presses[i].square == square } {
+          sole.foot.sinking_at(square)
+        } else {
+          0
+        }
+    }
+
     invariant loose_earth >= 0 and @ground.sum() + loose_earth == (old @ground).sum()
 
     @ground[press.square] -= press.sinking
@@ -62,6 +89,13 @@ pub fn Plain.stamp(edit self, maker: Giant, sole: Sole) {
   rim = sole.rim()
   for dealt in 0..loose_earth {
     invariant @ground.sum() + loose_earth - dealt == (old @ground).sum()
+    invariant every square in 0..area {
+      rim.has(square) or @ground[square] == (old @ground)[square] - sole.foot.sinking_at(square)
+    }
+
+    invariant every i, square in rim {
+      @ground[square] == (old @ground)[square] + share(dealt, rim.size, i)
+    }
 
     @ground[rim[dealt % rim.size]] += 1
   }
