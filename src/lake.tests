@@ -33,3 +33,10 @@ test "each wet square is in one lake, with all that it's joined to" (seed: u64) 
 }
 
 expect find_all([0; area]).is_empty()
+expect find_all([1; area]).map(lake => Int(lake.squares.size)) == [area]
+
+test "lakes don't join at corners, or around the board's edge" {
+  var depth = [0; area]
+  for square in 0..area { depth[square] = (grid.row(square) + grid.column(square)) % 2 }
+  expect find_all(depth).size == area / 2
+}
