@@ -38,29 +38,117 @@ spec fn is_safe(bather: Bather, depth: Int) -> Bool {
   }
 }
 
+spec fn safe_spots(bather: Bather, lake: Lake, depth: Heights) -> [Square] {
+  lake.squares.filter(square => is_safe(bather, depth[square]))
+}
+
+// The party takes every square of its depth in this lake, and none outside it.
+spec fn Party.fills(self, lake: Lake, depth: Heights) -> Bool {
+  @spots == safe_spots(@bather, lake, depth)
+}
+
+spec fn Party.is_largest(self, lakes: [Lake], depth: Heights) -> Bool {
+  every lake in lakes { safe_spots(@bather, lake, depth).size <= @spots.size }
+}
+
+// If the lake suits this kind of bather, they're there.
+spec fn is_visited(parties: [Party], bather: Bather, lake: Lake, depth: Heights) -> Bool {
+  safe_spots(bather, lake, depth).size < bather.room
+    or any party in parties { party.bather == bather and party.fills(lake, depth) }
+}
+
+spec fn share_no_spot(parties: [Party]) -> Bool {
+  every j in 0..parties.size {
+    every i in 0..j {
+      every spot in parties[i].spots { not parties[j].spots.has(spot) }
+    }
+  }
+}
+
 pub fn over(plain: Plain) -> Storm {
   claim result.depth == water.depths(plain.ground)
+  claim result.lakes == lake.find_all(result.depth)
   claim every party in result.parties {
     party.spots.size >= party.bather.room
       and every spot in party.spots { is_safe(party.bather, result.depth[spot]) }
   }
 
+  // Each party is at one lake, and each lake has a party of every kind that it suits.
+  claim every party in result.parties {
+    any one in result.lakes { party.fills(one, result.depth) }
+  }
+
+  claim every bather: Bather {
+    every one in result.lakes { is_visited(result.parties, bather, one, result.depth) }
+  }
+
+  claim every party in result.parties {
+    party.is_best == party.is_largest(result.lakes, result.depth)
+  }
+
+  // No square has two bathers, so nobody is paid twice for one.
+  claim share_no_spot(result.parties)
+  claim every party in result.parties { party.spots.all_distinct(spot => spot) }
+
   depth = water.depths(plain.ground)
   lakes = lake.find_all(depth)
   var parties = List<Party>()
-  for bather in Bather.all {
-    choices = lakes.map(one => spots_for(bather, one, depth))
-    for spots in choices {
-      if spots.size < bather.room { continue }
-      is_best = choices.all(other => other.size <= spots.size)
-      parties.push(Party { bather, spots, is_best })
+  for kinds_done, bather in Bather.all {
+    invariant every party in parties {
+      party.is_right(lakes, depth) and Int(party.bather) < kinds_done
     }
+
+    invariant share_no_spot(parties)
+    invariant every done: Bather {
+      if Int(done) < kinds_done {
+        every one in lakes { is_visited(parties, done, one, depth) }
+      }
+    }
+
+    parties.append(parties_of(bather, lakes, depth))
   }
 
   Storm { depth, lakes, parties }
 }
 
+spec fn Party.is_right(self, lakes: [Lake], depth: Heights) -> Bool {
+  @spots.size >= @bather.room
+    and @spots.all_distinct(spot => spot)
+    and (every spot in @spots { is_safe(@bather, depth[spot]) })
+    and @is_best == @is_largest(lakes, depth)
+    and any lake in lakes { @fills(lake, depth) }
+}
+
+fn parties_of(bather: Bather, lakes: [Lake], depth: Heights) -> List<Party> {
+  proved require lake.are_apart(lakes)
+  claim every party in result { party.bather == bather and party.is_right(lakes, depth) }
+  claim every one in lakes { is_visited(result, bather, one, depth) }
+  claim share_no_spot(result)
+
+  choices = lakes.map(one => spots_for(bather, one, depth))
+  prove every i, one in lakes { choices[i] == safe_spots(bather, one, depth) }
+  var parties = List<Party>()
+  for at, spots in choices {
+    invariant every party in parties { party.bather == bather and party.is_right(lakes, depth) }
+    invariant every i in 0..at { is_visited(parties, bather, lakes[i], depth) }
+    invariant share_no_spot(parties)
+    invariant every party in parties {
+      every spot in party.spots {
+        every i in at..lakes.size { not lakes[i].squares.has(spot) }
+      }
+    }
+
+    if spots.size < bather.room { continue }
+    is_best = choices.all(other => other.size <= spots.size)
+    parties.push(Party { bather, spots, is_best })
+  }
+
+  parties
+}
+
 fn spots_for(bather: Bather, lake: Lake, depth: Heights) -> List<Square> {
+  claim result == safe_spots(bather, lake, depth)
+  claim result.all_distinct(spot => spot)
   claim every spot: Square {
     result.has(spot) == (lake.squares.has(spot) and is_safe(bather, depth[spot]))
   }
