@@ -3,35 +3,40 @@ import ./foot { Facing, Foot, Sole }
 import ./giant { Giant }
 import ./grid { Square, area }
 import ./plain { Plain }
+import ./player { Player }
 import ./stance { Misstep, Stance }
 import ./storm
-
-// Two, three and four all divide this, so everyone steps last before a storm equally often.
-pub const rounds = 12
-
-pub data Player { giant: Giant, stance: Stance = Stance(), score: Int = 0, has_left: Bool = false }
+import ./turns
 
 // `turns_taken` includes the turns that were skipped for players who have left.
 pub type Game { pub readonly plain: Plain, pub readonly players: List<Player>, turns_taken: Size }
   claim 2 <= @players.size <= 4
+  claim @players.all_distinct(player => player.giant)
+
+  // The game never waits for a player who has left.
+  claim turns.is_over(@players, @turns_taken)
+    or not @players[turns.mover(@turns_taken, @players.size)].has_left
 
 // The storm that ended a round, and the points that it gave each player.
 pub data Rainfall { round: Int, gains: List<Int> }
 
 pub fn Game.new(giants: [Giant], take plain: Plain) -> Game {
   require 2 <= giants.size <= 4
+  require every j in 0..giants.size {
+    every i in 0..j { giants[i] != giants[j] }
+  }
+
+  claim result.turns_taken == 0 and not result.is_over() and result.plain == plain
+  claim result.players == giants.map(giant => Player { giant })
 
   Game { plain, players: giants.map(giant => Player { giant }), turns_taken: 0 }
 }
 
-pub fn Game.round(self) -> Int { @turns_taken / @players.size + 1 }
+pub fn Game.round(self) -> Int { turns.round(@turns_taken, @players.size) }
 
-pub fn Game.is_over(self) -> Bool {
-  @round() > rounds or @players.count(player => not player.has_left) < 2
-}
+pub fn Game.is_over(self) -> Bool { turns.is_over(@players, @turns_taken) }
 
-// Each round is opened by the next player along.
-fn Game.mover_index(self) -> Int { (@turns_taken + @round() - 1) % @players.size }
+fn Game.mover_index(self) -> Int { turns.mover(@turns_taken, @players.size) }
 
 pub fn Game.mover(self) -> read Player { @players[@mover_index()] }
 
@@ -102,6 +107,8 @@ pub fn Game.step(edit self, heel: Square, facing: Facing) -> Rainfall? fails Mis
     i == (old self).mover_index() or @players[i].stance == (old @players)[i].stance
   }
 
+  claim if succeeds { @is_turn_after(old self, result) }
+
   sole = @landing(heel, facing)
   index = @mover_index()
   @players[index].stance.plant(sole)
@@ -115,16 +122,16 @@ pub fn Game.end_turn(edit self) -> Rainfall? {
   claim identical(@plain, old @plain)
   claim @players.size == (old @players).size
   claim every i in 0..@players.size { @players[i].stance == (old @players)[i].stance }
+  claim @is_turn_after(old self, result)
 
-  round = @round()
-  @turns_taken += 1
-  while @mover().has_left { @turns_taken += 1 }
-  if @round() == round { return none }
+  move_on(edit @players, edit @turns_taken, @plain)
+}
 
-  parties = storm.over(@plain).parties
-  gains = @players.map(player => storm.points(parties, @plain, player.giant))
-  for i, gain in gains { @players[i].score += gain }
-  Rainfall { round, gains }
+// One turn has ended since `before`. There was one storm if that ended the round, or else none.
+spec fn Game.is_turn_after(self, before: Game, rain: Rainfall?) -> Bool {
+  @turns_taken > before.turns_taken
+    and turns.follows(@players, before.turns_taken, @turns_taken)
+    and rain?.round == if @round() > before.round() { some(before.round()) } else { none }
 }
 
 // The giant walks off the plain for good, and its footprints stay.
@@ -135,8 +142,41 @@ pub fn Game.leave(edit self, giant: Giant) -> Rainfall? {
     @players[i].has_left or @players[i].stance == (old @players)[i].stance
   }
 
+  // Only this giant leaves. That ends the turn if it was theirs, and there's still a game to play.
+  claim every i, was in old @players {
+    @players[i].has_left == (was.has_left or was.giant == giant)
+  }
+
+  claim if (old self).mover().giant == giant and not turns.is_over(@players, old @turns_taken) {
+    @is_turn_after(old self, result)
+  } else {
+    @turns_taken == old @turns_taken and result is none
+  }
+
   index = @players.find_where(player => player.giant == giant) else panic("not in this game")
   @players[index].has_left = true
   @players[index].stance = Stance()
-  if not @is_over() and index == @mover_index() { @end_turn() } else { none }
+  was_mover = index == turns.mover(@turns_taken, @players.size)
+  if not was_mover or turns.is_over(@players, @turns_taken) { return none }
+  move_on(edit @players, edit @turns_taken, @plain)
+}
+
+// Ends a turn. It takes a game's parts, since they aren't a valid Game if the mover has just left.
+fn move_on(edit players: List<Player>, edit turn: Size, plain: Plain) -> Rainfall? {
+  proved require 2 <= players.size <= 4 and not turns.is_over(players, turn)
+  claim players.size == (old players).size
+  claim every i, was in old players { players[i] == Player { ..was, score: players[i].score } }
+  claim turn > old turn and not players[turns.mover(turn, players.size)].has_left
+  claim turns.follows(players, old turn, turn)
+  spec ended = turns.round(old turn, old players.size)
+  claim result?.round == if turns.round(turn, players.size) > ended { some(ended) } else { none }
+
+  round = turns.round(turn, players.size)
+  turn = turns.next(players, turn)
+  if turns.round(turn, players.size) == round { return none }
+
+  parties = storm.over(plain).parties
+  gains = players.map(player => storm.points(parties, plain, player.giant))
+  for i, gain in gains { players[i].score += gain }
+  Rainfall { round, gains }
 }

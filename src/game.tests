@@ -89,3 +89,27 @@ test "whole games of random steps keep the rules, and match their previews" {
     }
   }
 }
+
+// Plays on to the end, and lists each mover's mark, with the number of each storm.
+fn Game.play_out(edit self) -> Text {
+  var story = ""
+  while not @is_over() {
+    story.add(@mover().giant.mark)
+    if @end_turn() is some(rain) { story.add("{rain.round} ") }
+  }
+
+  story
+}
+
+test "skipping the end of one round and the start of the next brings one storm" {
+  var game = flat_game(4)
+  expect game.leave(:thrym) is none and game.leave(:ymir) is none
+  expect game.play_out() == "sw1 ws2 ws3 sw4 sw5 ws6 ws7 sw8 sw9 ws10 ws11 sw12 "
+}
+
+test "the last storm still comes if the game's last mover leaves" {
+  var game = flat_game(3)
+  for _ in 0..35 { _ = game.end_turn() }
+  expect game.leave(game.mover().giant)?.round == 12
+  expect game.is_over()
+}

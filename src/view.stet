@@ -1,10 +1,11 @@
 // A game as plain text, no wider than 80 columns.
 import ./foot { Facing, Foot }
-import ./game { Game, Rainfall, rounds }
+import ./game { Game, Rainfall }
 import ./giant { Giant }
 import ./grid { Square, side }
 import ./plain { Plain }
 import ./storm { Party }
+import ./turns { rounds }
 import ./water
 
 const legend = "~~3 depth   s t w y its maker   * several   S T W Y feet   +1 . -1 dry ground\n"
