@@ -17,8 +17,34 @@ pub type Game { pub readonly plain: Plain, pub readonly players: List<Player>, t
   claim turns.is_over(@players, @turns_taken)
     or not @players[turns.mover(@turns_taken, @players.size)].has_left
 
+  // Only a storm changes a score, and only by what its bathers pay that player's giant.
+  claim every method {
+    @players.size == (old @players).size and every i, was in old @players {
+      @players[i].giant == was.giant
+        and if @round() == (old self).round() {
+          @players[i].score == was.score
+        } else {
+          @round() == (old self).round() + 1
+            and @players[i].score
+              == was.score + storm.takings(storm.over(@plain).parties, @plain, was.giant)
+        }
+    }
+  }
+
+  // Nothing that happens in a game makes or loses earth, or takes a footprint from its maker.
+  claim every method {
+    @plain.ground.sum() == (old @plain).ground.sum()
+      and (old @plain).footprints.is_prefix_of(@plain.footprints)
+  }
+
 // The storm that ended a round, and the points that it gave each player.
 pub data Rainfall { round: Int, gains: List<Int> }
+
+spec fn Rainfall.reports(self, before: [Player], after: [Player]) -> Bool {
+  @gains.size == before.size
+    and @gains.size == after.size
+    and every i, gain in @gains { gain == after[i].score - before[i].score }
+}
 
 pub fn Game.new(giants: [Giant], take plain: Plain) -> Game {
   require 2 <= giants.size <= 4
@@ -42,6 +68,14 @@ pub fn Game.mover(self) -> read Player { @players[@mover_index()] }
 
 // Returns the highest scorers among those who stayed.
 pub fn Game.winners(self) -> List<Giant> {
+  claim every giant: Giant {
+    result.has(giant) == any player in @players {
+      player.giant == giant
+        and not player.has_left
+        and every other in @players { other.has_left or other.score <= player.score }
+    }
+  }
+
   stayers = @players.filter(player => not player.has_left)
   leaders = stayers.filter(player => stayers.all(other => other.score <= player.score))
   leaders.map(player => player.giant)
@@ -128,10 +162,12 @@ pub fn Game.end_turn(edit self) -> Rainfall? {
 }
 
 // One turn has ended since `before`. There was one storm if that ended the round, or else none.
+// A storm's report has the points that were really added.
 spec fn Game.is_turn_after(self, before: Game, rain: Rainfall?) -> Bool {
   @turns_taken > before.turns_taken
     and turns.follows(@players, before.turns_taken, @turns_taken)
     and rain?.round == if @round() > before.round() { some(before.round()) } else { none }
+    and if rain is some(fall) { fall.reports(before.players, @players) }
 }
 
 // The giant walks off the plain for good, and its footprints stay.
@@ -170,6 +206,11 @@ fn move_on(edit players: List<Player>, edit turn: Size, plain: Plain) -> Rainfal
   claim turns.follows(players, old turn, turn)
   spec ended = turns.round(old turn, old players.size)
   claim result?.round == if turns.round(turn, players.size) > ended { some(ended) } else { none }
+  claim if result is some(rain) { rain.reports(old players, players) }
+  claim every i, was in old players {
+    players[i].score - was.score
+      == if result is none { 0 } else { storm.takings(storm.over(plain).parties, plain, was.giant) }
+  }
 
   round = turns.round(turn, players.size)
   turn = turns.next(players, turn)

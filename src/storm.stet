@@ -160,19 +160,38 @@ pub fn Storm.parties_at(self, lake: Lake) -> List<Party> {
   @parties.filter(party => party.spots.all(spot => lake.squares.has(spot)))
 }
 
+spec fn is_own(plain: Plain, giant: Giant, spot: Square) -> Bool {
+  any print in plain.footprints { print.maker == giant and print.sole.covers(spot) }
+}
+
+// Whoever else shares the lake, a giant is paid for the bathers in their own footprints alone.
+spec fn Party.worth(self, plain: Plain, giant: Giant) -> Int {
+  claim result >= 0
+  claim (result > 0) == any spot in @spots { is_own(plain, giant, spot) }
+
+  (if @is_best { 2 } else { 1 }) * @bather.fare * @spots.count(spot => is_own(plain, giant, spot))
+}
+
+pub spec fn takings(parties: [Party], plain: Plain, giant: Giant) -> Int {
+  parties.sum(party => party.worth(plain, giant))
+}
+
 // Each bather pays every giant in whose footprint they bathe, and pays double at the best lake.
 pub fn Party.points(self, plain: Plain, giant: Giant) -> Int {
-  // Whoever else shares the lake, a giant is paid for the bathers in their own footprints alone.
-  claim result
-    == (if @is_best { 2 } else { 1 }) * @bather.fare
-      * @spots.count(spot => any print in plain.footprints {
-        print.maker == giant and print.sole.covers(spot)
-      })
+  claim result == @worth(plain, giant)
 
   fare = if @is_best { 2 * @bather.fare } else { @bather.fare }
   fare * @spots.count(spot => plain.is_maker(giant, spot))
 }
 
 pub fn points(parties: [Party], plain: Plain, giant: Giant) -> Int {
+  claim result == takings(parties, plain, giant)
+
+  // A storm never costs me points, and it pays me just when someone bathes in a footprint of mine.
+  claim result >= 0
+  claim (result > 0) == any party in parties {
+    any spot in party.spots { is_own(plain, giant, spot) }
+  }
+
   parties.sum(party => party.points(plain, giant))
 }
