@@ -17,6 +17,13 @@ pub type Game { pub readonly plain: Plain, pub readonly players: List<Player>, t
   claim turns.is_over(@players, @turns_taken)
     or not @players[turns.mover(@turns_taken, @players.size)].has_left
 
+  // Nor do their feet stay in anyone's way.
+  claim every player in @players {
+    if player.has_left {
+      player.stance.planted is none and player.stance.trailing is none
+    }
+  }
+
   // Only a storm changes a score, and only by what its bathers pay that player's giant.
   claim every method {
     @players.size == (old @players).size and every i, was in old @players {
@@ -81,8 +88,40 @@ pub fn Game.winners(self) -> List<Giant> {
   leaders.map(player => player.giant)
 }
 
+// A foot that's on the ground covers this square.
+spec fn Game.is_underfoot(self, square: Square) -> Bool {
+  any i, player in @players {
+    (player.stance.planted is some(front) and front.covers(square))
+      or (i != @mover_index() and player.stance.trailing is some(back) and back.covers(square))
+  }
+}
+
+// A giant begins with its left foot, and then alternates.
+spec fn Game.next_foot(self, heel: Square, facing: Facing) -> Foot {
+  is_on_left = @mover().stance.planted is some(sole) and sole.foot.side is :left
+  Foot { side: if is_on_left { :right } else { :left }, heel, facing }
+}
+
+pub spec fn Game.allows(self, heel: Square, facing: Facing) -> Bool {
+  foot = @next_foot(heel, facing)
+  foot.fits()
+    and @mover().stance.can_reach(foot)
+    and every square: Square { foot.sinking_at(square) == 0 or not @is_underfoot(square) }
+}
+
+// `after` is the plain with one more footprint, which is the mover's and is where they asked.
+spec fn Game.would_leave(self, after: Plain, heel: Square, facing: Facing) -> Bool {
+  after.footprints.last() is some(print)
+    and after.footprints == @plain.footprints + [print]
+    and print.maker == @mover().giant
+    and print.sole.foot == @next_foot(heel, facing)
+    and plain.is_pressed(@plain.ground, after.ground, print.sole)
+}
+
 // Returns the giant who's standing on a square. The foot that's about to step is in the air.
 pub fn Game.standing_on(self, square: Square) -> Giant? {
+  claim (result is not none) == @is_underfoot(square)
+
   for index, player in @players {
     is_lifted = index == @mover_index()
     if player.stance.planted is some(sole) and sole.covers(square) { return player.giant }
@@ -96,6 +135,9 @@ pub fn Game.standing_on(self, square: Square) -> Giant? {
 
 // Returns where the mover's next foot would land.
 fn Game.landing(self, heel: Square, facing: Facing) -> Sole fails Misstep {
+  claim succeeds == @allows(heel, facing)
+  claim if succeeds { result.foot == @next_foot(heel, facing) }
+
   stance = @mover().stance
   foot = Foot { side: stance.next_side(), heel, facing }
   if stance.misstep(foot) is some(misstep) { fail misstep }
@@ -105,6 +147,8 @@ fn Game.landing(self, heel: Square, facing: Facing) -> Sole fails Misstep {
 }
 
 pub fn Game.legal_heels(self, facing: Facing) -> List<Square> {
+  claim every heel: Square { result.has(heel) == @allows(heel, facing) }
+
   var heels = List<Square>()
   for heel in 0..area {
     _ = @landing(heel, facing) catch _ { continue }
@@ -116,6 +160,9 @@ pub fn Game.legal_heels(self, facing: Facing) -> List<Square> {
 
 // Returns the plain as the mover's step would leave it.
 pub fn Game.preview(self, heel: Square, facing: Facing) -> Plain fails Misstep {
+  claim succeeds == @allows(heel, facing)
+  claim if succeeds { @would_leave(result, heel, facing) }
+
   var after = copy @plain
   after.stamp(@mover().giant, @landing(heel, facing))
   after
@@ -123,6 +170,8 @@ pub fn Game.preview(self, heel: Square, facing: Facing) -> Plain fails Misstep {
 
 pub fn Game.step(edit self, heel: Square, facing: Facing) -> Rainfall? fails Misstep {
   require not @is_over()
+  claim succeeds == (old self).allows(heel, facing)
+  claim if succeeds { (old self).would_leave(@plain, heel, facing) }
   claim if fails { identical(self, old self) }
   claim @plain.ground.sum() == (old @plain).ground.sum()
 
@@ -133,6 +182,7 @@ pub fn Game.step(edit self, heel: Square, facing: Facing) -> Rainfall? fails Mis
       and print.maker == (old self).mover().giant
       and print.sole.foot.side != (old self).mover().stance.planted?.foot.side
       and @players[(old self).mover_index()].stance.planted == print.sole
+      and @players[(old self).mover_index()].stance.trailing == (old self).mover().stance.planted
   }
 
   // Nobody else's feet move.
@@ -141,6 +191,7 @@ pub fn Game.step(edit self, heel: Square, facing: Facing) -> Rainfall? fails Mis
     i == (old self).mover_index() or @players[i].stance == (old @players)[i].stance
   }
 
+  claim every i, was in old @players { @players[i].has_left == was.has_left }
   claim if succeeds { @is_turn_after(old self, result) }
 
   sole = @landing(heel, facing)
@@ -156,6 +207,7 @@ pub fn Game.end_turn(edit self) -> Rainfall? {
   claim identical(@plain, old @plain)
   claim @players.size == (old @players).size
   claim every i in 0..@players.size { @players[i].stance == (old @players)[i].stance }
+  claim every i, was in old @players { @players[i].has_left == was.has_left }
   claim @is_turn_after(old self, result)
 
   move_on(edit @players, edit @turns_taken, @plain)

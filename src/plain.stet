@@ -40,6 +40,16 @@ spec fn share(earth: Int, places: Int, i: Int) -> Int {
   earth / places + Int(i < earth % places)
 }
 
+// The hollow has the foot's whole shape and depth. The rim shares its nine of earth evenly, and the
+// rim's first squares take what's left over. No other square moves.
+pub spec fn is_pressed(before: Heights, after: Heights, sole: Sole) -> Bool {
+  rim = sole.rim()
+  (every i, square in rim { after[square] == before[square] + share(9, rim.size, i) })
+    and every square in 0..area {
+      sole.borders(square) or after[square] == before[square] - sole.foot.sinking_at(square)
+    }
+}
+
 // Presses a hollow, and deals its earth out around the rim. Inland, that raises each square of the
 // rim by one. Where the board's edge cuts the rim short, the rest of it takes more.
 pub fn Plain.stamp(edit self, maker: Giant, sole: Sole) {
@@ -55,15 +65,7 @@ pub fn Plain.stamp(edit self, maker: Giant, sole: Sole) {
     if @ground[square] > (old @ground)[square] { sole.borders(square) }
   }
 
-  // The hollow has the foot's whole shape and depth.
-  claim every square in 0..area {
-    sole.borders(square) or @ground[square] == (old @ground)[square] - sole.foot.sinking_at(square)
-  }
-
-  // The rim shares the nine of earth evenly, and its first squares take what's left over.
-  claim every i, square in sole.rim() {
-    @ground[square] == (old @ground)[square] + share(9, sole.rim().size, i)
-  }
+  claim is_pressed(old @ground, @ground, sole)
 
   // The new footprint is its maker's, and no earlier one is lost or changes hands.
   claim @footprints == old @footprints + [Footprint { maker, sole }]

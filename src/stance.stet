@@ -1,5 +1,5 @@
 // Where a giant stands, and where its next foot can reach.
-import ./foot { Foot, Side, Sole }
+import ./foot { Facing, Foot, Side, Sole }
 import ./grid
 
 pub const max_stride = 3
@@ -24,8 +24,28 @@ pub fn Stance.next_side(self) -> Side {
   if @planted is some(sole) { sole.foot.side.other() } else { :left }
 }
 
+// The rules of the stride, as rules.txt gives them.
+pub spec fn Stance.can_reach(self, foot: Foot) -> Bool {
+  standing = @planted?.foot else return true
+  east = grid.column(foot.heel) - grid.column(standing.heel)
+  south = grid.row(foot.heel) - grid.row(standing.heel)
+  (rightward, backward) = match standing.facing {
+    :north => (east, Facing.south)
+    :east => (south, Facing.west)
+    :south => (-east, Facing.north)
+    :west => (-south, Facing.east)
+  }
+
+  -3 <= east <= 3
+    and -3 <= south <= 3
+    and foot.facing != backward
+    and if foot.side is :left { rightward <= 0 } else { rightward >= 0 }
+}
+
 // Returns why the giant's legs don't allow this step. The first step may land anywhere.
 pub fn Stance.misstep(self, foot: Foot) -> Misstep? {
+  claim (result is none) == @can_reach(foot)
+
   standing = (try @planted).foot
   (dx, dy) = (standing.facing.dx, standing.facing.dy)
   east = grid.column(foot.heel) - grid.column(standing.heel)

@@ -1,4 +1,3 @@
-import ./foot { Facing }
 import ./samples { at, sole_at }
 
 // Tries a step from a foot that's planted with its heel on g7.
