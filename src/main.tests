@@ -175,3 +175,16 @@ test "silence disconnects an onlooker, but not a player in a long game" with sce
     expect send("a", "pass\n").ends_with("Round 1 of 12: Thrym to step.\n")
   })
 }
+
+test "when a step races with two players leaving, the round still has one storm" with scenarios {
+  with_server(() => {
+    start_game(["a", "b", "c", "d"])
+    _ = send("a", "pass\n")
+    orders = [("b", "step g8 n\n"), ("c", "leave\n"), ("d", "quit\n")]
+    _ = simulate(only: [], () => tasks.map(orders, order => send(order.0, order.1)))
+    seen = receive("a")
+    expect seen.count("Thrym stamps") == 1 and seen.count(" leaves.") == 2
+    expect seen.count("\nStorm ") == 1
+    expect send("a", "score\n").ends_with("Round 2 of 12: Thrym to step.\n")
+  })
+}

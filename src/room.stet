@@ -33,6 +33,18 @@ pub type Room {
   turn_began: MonotonicTime = MonotonicTime.distant_past(),
   unsent: List<Message> = [],
 }
+  // Nobody has two giants, and no giant has two players.
+  claim @seats.all_distinct(seat => seat.guest) and @seats.all_distinct(seat => seat.giant)
+
+  // The giants who are still in the game are just those who have a seat.
+  claim if @game is some(game) { not game.is_over() and are_players(@seats, game) }
+
+spec fn are_players(seats: [Seat], game: Game) -> Bool {
+  every giant: Giant {
+    (any seat in seats { seat.giant == giant })
+      == any player in game.players { player.giant == giant and not player.has_left }
+  }
+}
 
 pub fn Room.new() -> Room { Room {} }
 
@@ -45,6 +57,14 @@ pub fn Room.is_playing(self) -> Bool { @game is not none }
 pub fn Room.take_messages(edit self) -> List<Message> { replace(edit @unsent, []) }
 
 pub fn Room.join(edit self, guest: GuestId) fails Refusal {
+  require @seats.all(seat => seat.guest != guest)
+  claim identical(@game, old @game)
+  claim if fails { identical(self, old self) }
+  claim succeeds == (old @game is none and old @seats.size < 4)
+  claim if succeeds {
+    @seats.last() is some(seat) and seat.guest == guest and @seats == old @seats + [seat]
+  }
+
   if @game is not none { fail Refusal.room_is_busy }
   giant = @free_giant() else fail Refusal.room_is_full
   @announce("{giant.title} joins.\n")
@@ -55,14 +75,15 @@ pub fn Room.join(edit self, guest: GuestId) fails Refusal {
 
 pub fn Room.leave(edit self, guest: GuestId) {
   giant = @giant_of(guest)
+  under_way = @game.take()
   @tell(guest, "You leave the room.\n")
   @seats.retain(seat => seat.guest != guest)
   @announce("{giant.title} leaves.\n")
 
-  edit game = @game else return @announce_company()
+  var game = under_way else return @announce_company()
   was_mover = game.mover().giant == giant
   rain = game.leave(giant)
-  if was_mover or game.is_over() { @move_on(rain) }
+  if was_mover or game.is_over() { @move_on(game, rain) } else { @game = game }
 }
 
 pub fn Room.play(edit self, guest: GuestId, action: Action) fails Refusal | Misstep {
@@ -116,9 +137,9 @@ fn Room.game_on_turn_of(self, guest: GuestId) -> read Game {
 fn Room.start(edit self) {
   if @game is not none { fail Refusal.already_started }
   if @seats.size < 2 { fail Refusal.too_few_players }
-  @game = Game(@seats.map(seat => seat.giant), plain.with_swells(u64(Random.below(1 << 32))))
+  game = Game(@seats.map(seat => seat.giant), plain.with_swells(u64(Random.below(1 << 32))))
   @announce("The giants come to the plain.\n")
-  @move_on(none)
+  @move_on(game, none)
 }
 
 fn Room.step(edit self, guest: GuestId, heel: Square, facing: Facing) {
@@ -127,22 +148,22 @@ fn Room.step(edit self, guest: GuestId, heel: Square, facing: Facing) {
 
   // allow(slow-guard): it counts four players at most.
   rain = game.step(heel, facing)
-  @game = game
   @announce("{@giant_of(guest).title} stamps: {view.foot(foot)}.\n")
-  @move_on(rain)
+  @move_on(game, rain)
 }
 
 fn Room.pass(edit self, how: Str) {
-  edit game = @game else panic("there's no turn to pass")
+  var game = @game.take() else panic("there's no turn to pass")
   giant = game.mover().giant
   rain = game.end_turn()
   @announce("{giant.title} {how}.\n")
-  @move_on(rain)
+  @move_on(game, rain)
 }
 
 // Shows the board and any storm, and then begins the next turn or ends the game.
-fn Room.move_on(edit self, rain: Rainfall?) {
-  game = @game else panic("there's no game to move on")
+fn Room.move_on(edit self, take game: Game, rain: Rainfall?) {
+  proved require are_players(@seats, game)
+
   @announce("\n" + view.map(game, game.plain))
   if rain is some(rainfall) { @announce(view.rainfall(game, rainfall)) }
   if game.is_over() {
@@ -156,6 +177,7 @@ fn Room.move_on(edit self, rain: Rainfall?) {
   mover =
     @seats.first_where(seat => seat.giant == game.mover().giant) else panic("the mover has left")
   @tell(mover.guest, view.prompt(game))
+  @game = game
 }
 
 fn Room.free_giant(self) -> Giant? {
