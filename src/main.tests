@@ -188,3 +188,17 @@ test "when a step races with two players leaving, the round still has one storm"
     expect send("a", "score\n").ends_with("Round 2 of 12: Thrym to step.\n")
   })
 }
+
+test "games in which nobody speaks all come to an end" with scenarios {
+  scenarios.run(main, settings: ["--listen", "127.0.0.1:8090", "--turn-time", "10s"], () => {
+    for player in ["c", "d"] { _ = send(player, "join fen\n") }
+    start_game(["a", "b"])
+    _ = send("c", "start\n")
+    wait(24 * 11s)  // The timer looks once a second.
+    for player in ["a", "c"] {
+      seen = receive(player)
+      expect seen.count("runs out of time") == 24 and seen.count("\nStorm ") == 12
+      expect seen.count("Game over: Surt and Thrym share the win.") == 1
+    }
+  })
+}

@@ -5,6 +5,7 @@ import ./game { Game, Rainfall }
 import ./giant { Giant }
 import ./grid { Square }
 import ./plain
+import ./player { Player }
 import ./stance { Misstep }
 import ./view
 
@@ -38,6 +39,17 @@ pub type Room {
 
   // The giants who are still in the game are just those who have a seat.
   claim if @game is some(game) { not game.is_over() and are_players(@seats, game) }
+
+  // Each new turn has the whole of its time.
+  claim every pub method {
+    if @game is some(game) and not (old @game is some(was) and is_same_turn(was, game)) {
+      last Clock.monotonic returned time and @turn_began == time
+    }
+  }
+
+spec fn is_same_turn(a: Game, b: Game) -> Bool {
+  a.round() == b.round() and a.mover().giant == b.mover().giant
+}
 
 spec fn are_players(seats: [Seat], game: Game) -> Bool {
   every giant: Giant {
@@ -74,6 +86,19 @@ pub fn Room.join(edit self, guest: GuestId) fails Refusal {
 }
 
 pub fn Room.leave(edit self, guest: GuestId) {
+  claim @seats == (old @seats).filter(seat => seat.guest != guest)
+  claim if old @game is none { @game is none }
+
+  // The game loses this guest's giant. If it wasn't their turn, the mover gets no more time.
+  claim if old @game is some(was) {
+    every seat in old @seats {
+      if seat.guest == guest {
+        @has_reached(after_leaving(was, seat.giant))
+          and (seat.giant == was.mover().giant or @turn_began == old @turn_began)
+      }
+    }
+  }
+
   giant = @giant_of(guest)
   under_way = @game.take()
   @tell(guest, "You leave the room.\n")
@@ -95,6 +120,37 @@ pub fn Room.play(edit self, guest: GuestId, action: Action) fails Refusal | Miss
   // A refusal changes nothing, and nor does looking or trying.
   claim if fails { identical(self, old self) }
   claim if action is not :start | :step(_, _) | :pass { identical(@game, old @game) }
+
+  // The mover can always pass, and can take any step that the game allows.
+  claim if old @game is some(was) and (old @seats).has(Seat { guest, giant: was.mover().giant }) {
+    match action {
+      :pass => succeeds
+      :step(heel, facing) | :preview(heel, facing) => succeeds == was.allows(heel, facing)
+      :start => fails
+      :moves | :map | :ground | :lakes | :score => succeeds
+    }
+  }
+
+  // A move that's accepted is made once, and nothing else happens to the game.
+  claim if succeeds and old @game is some(was) and action is :step(heel, facing) {
+    @has_reached(after_step(was, heel, facing))
+  }
+
+  claim if succeeds and old @game is some(was) and action is :pass { @has_reached(after_pass(was)) }
+
+  // Nobody loses a seat, and nobody gains time by looking around.
+  claim @seats == old @seats
+  claim if action is not :start | :step(_, _) | :pass { @turn_began == old @turn_began }
+
+  // Any two can start a game. They play in the order that they sat down, from nothing.
+  claim if action is :start and old @game is none and @seats.size >= 2 {
+    succeeds
+      and @game is some(fresh)
+      and fresh.round() == 1
+      and fresh.mover().giant == @seats[0].giant
+      and fresh.players == @seats.map(seat => Player { giant: seat.giant })
+      and fresh.plain.footprints.is_empty()
+  }
 
   // Nobody can wipe out a game by starting another.
   claim if action is :start and old @game is not none { fails }
@@ -123,6 +179,13 @@ pub fn Room.is_overdue(self, now: MonotonicTime, turn_time: Duration) -> Bool {
 }
 
 pub fn Room.pass_if_overdue(edit self, now: MonotonicTime, turn_time: Duration) {
+  claim @seats == old @seats
+  claim if old @game is some(was) and now - old @turn_began >= turn_time {
+    @has_reached(after_pass(was))
+  } else {
+    identical(self, old self)
+  }
+
   if @is_overdue(now, turn_time) { @pass("runs out of time, and stands still") }
 }
 
@@ -197,4 +260,28 @@ fn Room.announce(edit self, text: Str) {
 fn Room.announce_company(edit self) {
   advice = if @seats.size < 2 { "Waiting for another player." } else { "Type start to play." }
   @announce("Here: {@seats.map(seat => seat.giant.title).join(", ")}. {advice}\n")
+}
+
+// The room holds this game, or has dropped it because it's over.
+spec fn Room.has_reached(self, game: Game) -> Bool {
+  if game.is_over() { @game is none } else { @game == game }
+}
+
+// These three are for claims, which can't call a method that edits.
+fn after_step(game: Game, heel: Square, facing: Facing) -> Game {
+  var after = copy game
+  _ = after.step(heel, facing)
+  after
+}
+
+fn after_pass(game: Game) -> Game {
+  var after = copy game
+  _ = after.end_turn()
+  after
+}
+
+fn after_leaving(game: Game, giant: Giant) -> Game {
+  var after = copy game
+  _ = after.leave(giant)
+  after
 }
