@@ -110,18 +110,12 @@ pub fn Sole.rim(self) -> List<Square> {
 
   var rim = List<Square>()
   for at, press in @presses {
-    invariant every square in rim { @borders(square) }
-    invariant every j in 0..rim.size {
-      every i in 0..j { rim[i] != rim[j] }
-    }
-
     invariant every square: Square {
       every i in 0..at {
         if grid.touches(@presses[i].square, square) { @covers(square) or rim.has(square) }
       }
     }
 
-    spec earlier = rim
     around = grid.neighbors(press.square)
     for seen, other in around {
       invariant every square in rim { @borders(square) }
@@ -129,7 +123,6 @@ pub fn Sole.rim(self) -> List<Square> {
         every i in 0..j { rim[i] != rim[j] }
       }
 
-      invariant every square in earlier { rim.has(square) }
       invariant every square in around[..seen] { @covers(square) or rim.has(square) }
 
       if not @covers(other) { rim.push_unique(other) }

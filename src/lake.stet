@@ -50,9 +50,6 @@ pub fn find_all(depth: Heights) -> List<Lake> {
 
   var lakes = List<Lake>(), is_found = [false; area]
   for first in 0..area {
-    invariant every lake in lakes { lake.is_whole(depth) }
-    invariant are_apart(lakes)
-    invariant every square in 0..first { depth[square] <= 0 or is_found[square] }
     invariant every square: Square {
       is_found[square] == any lake in lakes { lake.squares.has(square) }
     }

@@ -91,9 +91,6 @@ pub fn Plain.stamp(edit self, maker: Giant, sole: Sole) {
   rim = sole.rim()
   for dealt in 0..loose_earth {
     invariant @ground.sum() + loose_earth - dealt == (old @ground).sum()
-    invariant every square in 0..area {
-      rim.has(square) or @ground[square] == (old @ground)[square] - sole.foot.sinking_at(square)
-    }
 
     invariant every i, square in rim {
       @ground[square] == (old @ground)[square] + share(dealt, rim.size, i)

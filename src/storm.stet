@@ -98,7 +98,6 @@ pub fn over(plain: Plain) -> Storm {
       party.is_right(lakes, depth) and Int(party.bather) < kinds_done
     }
 
-    invariant share_no_spot(parties)
     invariant every done: Bather {
       if Int(done) < kinds_done {
         every one in lakes { is_visited(parties, done, one, depth) }
@@ -126,12 +125,8 @@ fn parties_of(bather: Bather, lakes: [Lake], depth: Heights) -> List<Party> {
   claim share_no_spot(result)
 
   choices = lakes.map(one => spots_for(bather, one, depth))
-  prove every i, one in lakes { choices[i] == safe_spots(bather, one, depth) }
   var parties = List<Party>()
   for at, spots in choices {
-    invariant every party in parties { party.bather == bather and party.is_right(lakes, depth) }
-    invariant every i in 0..at { is_visited(parties, bather, lakes[i], depth) }
-    invariant share_no_spot(parties)
     invariant every party in parties {
       every spot in party.spots {
         every i in at..lakes.size { not lakes[i].squares.has(spot) }

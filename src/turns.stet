@@ -78,7 +78,7 @@ pub fn next(players: [Player], turn: Size) -> Size {
     prove every i in 0..players.size {
       if later + 1 == end_of_next_round { players[i].has_left }
     } by {
-      prove later % players.size == players.size - 1 by { cases players.size }
+      prove later % players.size == players.size - 1
       own = own_turn(later, players.size, i)
       moves_on_own_turn(later, players.size, i, own)
       prove is_skipped(players, own)
@@ -105,9 +105,10 @@ proof fn skipping_loses_no_turn(players: [Player], before: Size, after: Size) {
 
   claim follows(players, before, after)
 
-  prove round(after, count) >= round(before, count)
   prove place(before, count, mover(before, count)) == before % count
   prove place(after, count, mover(after, count)) == after % count
+
+  // Whoever had a skipped turn in the old round has left.
   prove every i in 0..count {
     if before < own_turn(before, count, i) < after { players[i].has_left }
   } by {
@@ -115,20 +116,12 @@ proof fn skipping_loses_no_turn(players: [Player], before: Size, after: Size) {
     prove is_skipped(players, own_turn(before, count, i))
   }
 
+  // So has whoever had one in the new round.
   prove every i in 0..count {
     if before < own_turn(after, count, i) < after { players[i].has_left }
   } by {
     moves_on_own_turn(after, count, i, own_turn(after, count, i))
     prove is_skipped(players, own_turn(after, count, i))
-  }
-
-  if round(after, count) == round(before, count) {
-    prove before - before % count == after - after % count
-    prove mover(after, count) != mover(before, count)
-      and is_due(players, before, mover(after, count))
-  } else {
-    prove before - before % count + count == after - after % count
-    prove every i in 0..count { i == mover(before, count) or not is_due(players, before, i) }
   }
 }
 
@@ -139,5 +132,5 @@ spec fn own_turn(turn: Size, count: HeadCount, index: Int) -> Int {
 
 proof fn moves_on_own_turn(turn: Size, count: HeadCount, index: Int, own: Size) {
   require 0 <= index < count, own == own_turn(turn, count, index)
-  claim mover(own, count) == index by { cases count }
+  claim mover(own, count) == index
 }
