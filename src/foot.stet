@@ -95,7 +95,11 @@ pub fn Foot.sole(self) -> Sole? {
   Sole { foot: self, presses }
 }
 
-pub fn Sole.covers(self, square: Square) -> Bool { @presses.any(press => press.square == square) }
+pub fn Sole.covers(self, square: Square) -> Bool {
+  claim result == (@foot.sinking_at(square) > 0)
+
+  @presses.any(press => press.square == square)
+}
 
 pub spec fn Sole.borders(self, square: Square) -> Bool {
   not @covers(square) and any press in @presses { grid.touches(press.square, square) }

@@ -61,6 +61,7 @@ pub fn Game.new(giants: [Giant], take plain: Plain) -> Game {
 
   claim result.turns_taken == 0 and not result.is_over() and result.plain == plain
   claim result.players == giants.map(giant => Player { giant })
+  claim every player in result.players { player.score == 0 }
 
   Game { plain, players: giants.map(giant => Player { giant }), turns_taken: 0 }
 }
