@@ -66,7 +66,11 @@ pub fn Room.is_open(self) -> Bool { @game is none and @free_giant() is not none 
 
 pub fn Room.is_playing(self) -> Bool { @game is not none }
 
-pub fn Room.take_messages(edit self) -> List<Message> { replace(edit @unsent, []) }
+pub fn Room.take_messages(edit self) -> List<Message> {
+  claim identical(self, Room { ..old self, unsent: [] })
+
+  replace(edit @unsent, [])
+}
 
 pub fn Room.join(edit self, guest: GuestId) fails Refusal {
   require @seats.all(seat => seat.guest != guest)

@@ -14,6 +14,12 @@ pub fn mover(turn: Size, count: HeadCount) -> Int { (turn + round(turn, count) -
 pub fn is_over(players: [Player], turn: Size) -> Bool {
   require 2 <= players.size <= 4
 
+  // A game goes on for twelve whole rounds, as long as two are left to play it.
+  claim (not result)
+    == (turn < 12 * players.size and any j in 0..players.size {
+      any i in 0..j { not players[i].has_left and not players[j].has_left }
+    })
+
   round(turn, players.size) > rounds or players.count(player => not player.has_left) < 2
 }
 
