@@ -55,10 +55,7 @@ spec fn Rainfall.reports(self, before: [Player], after: [Player]) -> Bool {
 
 pub fn Game.new(giants: [Giant], take plain: Plain) -> Game {
   require 2 <= giants.size <= 4
-  require every j in 0..giants.size {
-    every i in 0..j { giants[i] != giants[j] }
-  }
-
+  proved require giants.all_distinct(giant => giant)
   claim result.turns_taken == 0 and not result.is_over() and result.plain == plain
   claim result.players == giants.map(giant => Player { giant })
   claim every player in result.players { player.score == 0 }
@@ -204,7 +201,7 @@ pub fn Game.step(edit self, heel: Square, facing: Facing) -> Rainfall? fails Mis
 
 // Ends the mover's turn, which is a pass if they haven't stepped. A round's last turn brings rain.
 pub fn Game.end_turn(edit self) -> Rainfall? {
-  require not @is_over()
+  proved require not @is_over()
   claim identical(@plain, old @plain)
   claim @players.size == (old @players).size
   claim every i in 0..@players.size { @players[i].stance == (old @players)[i].stance }

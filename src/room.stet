@@ -279,6 +279,8 @@ fn after_step(game: Game, heel: Square, facing: Facing) -> Game {
 }
 
 fn after_pass(game: Game) -> Game {
+  require not game.is_over()
+
   var after = copy game
   _ = after.end_turn()
   after
