@@ -12,6 +12,8 @@
 5. A giant alternates left and right feet, and nobody moves out of turn.
 6. A step that's refused, or only tried, changes nothing.
 7. Nobody can hold up my game by going silent or leaving.
+8. Everyone who stays has one turn in each round, and a pass or a legal step on that turn is accepted.
+9. Each finished round brings exactly one storm, and only a storm changes a score.
 
 ## Other rules
 - Players get the giants Surt, Thrym, Wade and Ymir, whichever is the first that's free. They move in the order that they joined, and each round is opened by the next player along. So with two players, each moves twice running, once on either side of a storm.
@@ -21,7 +23,7 @@
 - The map always shows the water that a storm would leave now, so no water is carried over between storms.
 - A lake is named after its first square in reading order. Water outside any footprint counts toward a lake's size, but its bathers score for nobody.
 - Anyone in a room may start its game, and nobody can join until it ends. The players then keep their seats, and can start another.
-- A player who leaves is skipped and can't win, though their footprints stay and still score. When only one player is left, that player wins at once. Players who tie share the win.
+- A player who leaves is skipped and can't win, though their footprints stay and still score. When only one player is left, that player wins at once, and the unfinished round has no storm. Players who tie share the win.
 - Commands ignore case. A mistyped line, or one of over 256 bytes, gets a reply that begins `Sorry:`, and the connection stays open.
 - A connection is closed after an hour of silence outside a game, after a minute partway through a line or without reading, or when it falls 128 KiB behind.
 - `rooms` lists the first 50 rooms that can be joined, and counts the rest.

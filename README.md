@@ -28,14 +28,28 @@ Type `rules` for [the full rules](src/rules.txt), and `help` for the commands. `
 ## What's proved
 
 - **Water** on every square stands exactly as high as the lowest escape route to the edge allows, on any ground.
-- **A step** leaves the total amount of earth unchanged. Ground sinks only under the foot, and rises only beside it. The foot's shape, and how far each square moves, are only tested.
-- **Footprints** are never removed or given to another giant by a later step. Each group of bathers is worth to a giant just the fares of those in that giant's own footprints, whoever shares the lake. Adding those up into the score is only tested.
-- **Bathers** are only put in water of their own depth, in groups that are large enough. Finding the lakes, sending bathers to every one that suits them, and choosing the best are only tested.
-- **Feet** alternate: a step is never made with the foot that the giant planted last.
-- **A room** takes a step or a pass only from the player whose turn it is. A refused move or a `try` leaves the game as it was. The order of turns, the reach of a stride, and that legal steps are accepted are only tested.
+- **A step** leaves the total amount of earth unchanged. It presses exactly the hollow that the rules draw, where the player aimed it. The rim shares that earth as evenly as it can, and no other square moves.
+- **Lakes.** Each wet square is in exactly one lake. A lake is in one piece, and has all the water that touches it, so waters that meet are one lake.
+- **Bathers.** Each lake gets one group of every kind that it suits, and no other. A group takes just that lake's squares of its depth, and no square has two bathers. A lake is the best for a kind just when no lake has more room for them.
+- **Footprints** are never removed or given to another giant.
+- **Scores** start at 0, and only a storm changes one. It adds just the fares of the bathers in that giant's own footprints, doubled at a best lake, whoever shares the lake. The winners are the highest scorers who stayed.
+- **Legal steps.** The mover's step is accepted just when it keeps the rules of the stride, is wholly on the board and misses every standing foot. Feet alternate, beginning with the left. The steps worked out for `moves`, and the ground worked out for `try`, follow the same rules.
+- **Turns.** It's always the turn of a player who's still there. Everyone who stays has one turn in each round, and each round that's finished brings exactly one storm. A game ends after 12 rounds, or at once if only one player is left.
+- **A room** takes a step or a pass only from the player whose turn it is, never refuses their pass or legal step, and makes just that move in the game. A refused move or a `try` leaves the game as it was. The players in a game are just those who are seated, with one giant each, and one who leaves takes only their own giant out.
+- **Time.** When the timer looks at a room, it passes one turn if that turn is overdue, and otherwise changes nothing. Each new turn restarts the clock. Looking around, a refused move and another player's leaving don't.
+
+### Where the proofs stop
+
+They cover one room and its game, and calls that return. They don't rule out a panic, and they say nothing of the text that players type or see.
+
+The claims take a few things from the code, so these are only tested: the squares' rows, columns and edges, each bather's fare and the room that they need, and which player opens each round after the first.
 
 ## What's only tested
 
-The commands, the maps and reports, joining and leaving, the turn timer, and players who act at the same moment. test/run.py also plays 30 whole games at once against the built server, and checks the earth, the water and the scores that the players are shown.
+Reading commands, getting each one to its sender's room, the maps and reports, announcing the final score and the winners, the first swells, noticing a dropped connection, that the timer looks at every room, and players who act at the same moment.
 
-Indexes and arithmetic are checked at run time where they aren't proved. A failed check in a command ends only that player's connection.
+test/run.py plays 48 games against the built server, 30 at a time, with passes and departures in some. test/referee.py, a second version of the rules, is given only the first ground and the moves. The ground, depths, legal steps, turns, bathers, scores and winners that players are shown have to match its own.
+
+## What's checked at run time
+
+Indexes and arithmetic are checked where they aren't proved, and so is that a player doesn't take two seats in one room. A failed check in a command ends only that player's connection.
