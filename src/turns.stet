@@ -126,6 +126,7 @@ proof fn skipping_loses_no_turn(players: [Player], before: Size, after: Size) {
   prove every i in 0..count {
     if before < own_turn(after, count, i) < after { players[i].has_left }
   } by {
+    // That turn was theirs, so skipping it shows that they had gone.
     moves_on_own_turn(after, count, i, own_turn(after, count, i))
     prove is_skipped(players, own_turn(after, count, i))
   }
