@@ -176,6 +176,15 @@ test "silence disconnects an onlooker, but not a player in a long game" with sce
   })
 }
 
+test "a player who waited over an hour for a rival keeps their seat after the game" with scenarios {
+  scenarios.run(main, settings: ["--listen", "127.0.0.1:8090", "--turn-time", "2h"], () => {
+    start_game(["a", "b"])
+    wait(61m)
+    _ = send("a", "leave\n")
+    expect receive("b").ends_with("Thrym wins!\nHere: Thrym. Waiting for another player.\n")
+  })
+}
+
 test "when a step races with two players leaving, the round still has one storm" with scenarios {
   with_server(() => {
     start_game(["a", "b", "c", "d"])
