@@ -185,6 +185,40 @@ test "a player who waited over an hour for a rival keeps their seat after the ga
   })
 }
 
+type Ending = last_move | time_out | departure
+
+test "the hour of silence runs from a game's end, or from any later line" with scenarios {
+  (turn_time, ending) = (each(20m, 2h), each(Ending.all))
+  later_line = each(none, some("\n"), some("rooms\n"), some("x".repeat(300) + "\n"))
+  settings = ["--listen", "127.0.0.1:8090", "--turn-time", "{turn_time}"]
+  scenarios.run(main, settings: settings, () => {
+    start_game(["a", "b"])
+    for turn in 0..23 {
+      _ = send(if turn % 4 is 0 | 3 { "a" } else { "b" }, "pass\n")
+    }
+
+    wait(turn_time - 1m)
+    match ending {
+      :last_move => _ = send("a", "pass\n")
+      :time_out => wait(1m)
+      :departure => close("a")
+    }
+
+    expect receive("b").contains("Game over")
+    if later_line is some(line) {
+      wait(30m)
+      _ = send("b", line)
+    }
+
+    // Other people's comings and goings make no difference.
+    wait(59m)
+    _ = send("c", "join\n")
+    expect receive("b").ends_with("Type start to play.\n")
+    wait(2m)
+    expect receive("b").ends_with("You've been silent for too long. Goodbye.\n")
+  })
+}
+
 test "when a step races with two players leaving, the round still has one storm" with scenarios {
   with_server(() => {
     start_game(["a", "b", "c", "d"])
