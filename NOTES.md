@@ -25,5 +25,5 @@
 - Anyone in a room may start its game, and nobody can join until it ends. The players then keep their seats, and can start another.
 - A player who leaves is skipped and can't win, though their footprints stay and still score. When only one player is left, that player wins at once, and the unfinished round has no storm. Players who tie share the win.
 - Commands ignore case. A mistyped line, or one of over 256 bytes, gets a reply that begins `Sorry:`, and the connection stays open.
-- A connection is closed after an hour of silence outside a game, after a minute partway through a line or without reading, or when it falls 128 KiB behind.
+- A connection is closed after an hour of silence outside a game, after a minute partway through a line or without reading, or when it falls 128 KiB behind. The hour runs from its last line or the end of its last game, whichever is later.
 - `rooms` lists the first 50 rooms that can be joined, and counts the rest.

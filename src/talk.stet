@@ -32,17 +32,30 @@ fn dismiss(guest: GuestId) {
   shared_state.change(Shared, (state, tx) => state.dismiss(edit tx, guest))
 }
 
+// The time since a guest's last line. `excused` is the part of it up to the end of their last game.
+type Silence { began: MonotonicTime, excused: Duration = 0s, was_playing: Bool = false }
+
+fn Silence.new() -> Silence { Silence { began: Clock.monotonic() } }
+
+// Returns how long the silence may last in all, since the listener counts from its beginning.
+// A player may wait a long time for their turn, and the turn timer ends every game.
+fn Silence.limit(edit self, is_playing: Bool) -> Duration {
+  if @was_playing { @excused = Clock.monotonic() - @began }
+  @was_playing = is_playing
+  if is_playing { forever } else { @excused + options.idle_timeout }
+}
+
 pub fn handle_connection(edit connection: listener.Connection) {
   visit = Visit { guest: shared_state.change(Shared, (state, _) => state.admit()) }
   connection.send(greeting)
+  var silence = Silence()
   loop {
     outbox = shared_state.change(Shared, (state, _) => state.take_outbox(visit.guest))
     connection.send(outbox.text)
     if outbox.is_last { return }
 
-    // A player may wait a long time for their turn, and the turn timer ends every game.
     is_playing = shared_state.read(Shared, state => state.is_playing(visit.guest))
-    connection.idle_timeout = if is_playing { forever } else { options.idle_timeout }
+    connection.idle_timeout = silence.limit(is_playing)
     connection.mark_idle()
     line = connection.read_line_or(
       max_line_size,
@@ -50,11 +63,14 @@ pub fn handle_connection(edit connection: listener.Connection) {
       () => shared_state.read(Shared, state => state.has_output(visit.guest)),
     ) catch :too_long {
       connection.skip_line()
+      silence = Silence()
       refuse(visit.guest, "that line is too long")
       continue
     }
 
-    obey(visit.guest, line else continue)
+    typed = line else continue
+    silence = Silence()
+    obey(visit.guest, typed)
   }
 }
 
