@@ -65,7 +65,12 @@ pub fn Game.new(giants: [Giant], take plain: Plain) -> Game {
 
 pub fn Game.round(self) -> Int { turns.round(@turns_taken, @players.size) }
 
-pub fn Game.is_over(self) -> Bool { turns.is_over(@players, @turns_taken) }
+pub fn Game.is_over(self) -> Bool {
+  // A room drops its game on this answer, so it mustn't cut a game short.
+  claim result == (@round() > 12 or @players.count(player => not player.has_left) < 2)
+
+  turns.is_over(@players, @turns_taken)
+}
 
 fn Game.mover_index(self) -> Int { turns.mover(@turns_taken, @players.size) }
 
