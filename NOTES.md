@@ -3,6 +3,9 @@
 ## Open questions
 - **Whose is a square that two giants have trodden on?** The spec only says that a footprint still counts after a merge. Here it counts in full for both, so a footprint can be drained or buried, but never stolen.
 - **Should a game outlive a dropped connection or a restart?** The spec doesn't say. Here a player who drops out forfeits, and nothing is saved.
+- **Should the opening be shared evenly after a player leaves?** Here it isn't. If the last two of four leave, the first player opens 9 of the 12 rounds. The alternative is to rotate among those who stayed.
+- **Should a half-typed line cost a player the game?** Here it does after a minute, even with turn time left. That affects clients that send each key as it's pressed. The alternative is to leave it to the turn timer.
+- **Should a waiting room be protected from strangers?** Here anyone can join one, start its game and leave, as often as they like. A flood of that disconnects a waiting player on a slow link. The alternatives are private rooms, or a limit on how often one can join.
 
 ## Rules that must always hold
 1. Water stands exactly as high as the lowest escape route to the board's edge allows.
@@ -16,7 +19,8 @@
 9. Each finished round brings exactly one storm, and only a storm changes a score.
 
 ## Other rules
-- Players get the giants Surt, Thrym, Wade and Ymir, whichever is the first that's free. They move in the order that they joined, and each round is opened by the next player along. So with two players, each moves twice running, once on either side of a storm.
+- Players get the giants Surt, Thrym, Wade and Ymir, whichever is the first that's free. They move in the order that they joined, and each round is opened by the next player along. So with two players, each moves twice running, once on either side of a storm. A player who has left keeps their place in that order, and the next who's still there opens for them.
+- The foot that's about to step is in the air, so the map doesn't show it, and it may land where it stood.
 - Each game's plain is 14 by 14, and level apart from four low swells at random places.
 - Where the edge cuts a rim short, its earth is dealt out over the rest of the rim in reading order.
 - A player may always pass, and then keeps the same foot for their next turn.

@@ -46,7 +46,7 @@ The claims take a few things from the code, so these are only tested: the square
 
 ## What's only tested
 
-Reading commands, getting each one to its sender's room, the maps and reports, announcing the final score and the winners, the first swells, noticing a dropped connection, that the timer looks at every room, and players who act at the same moment.
+Reading commands, getting each one to its sender's room, the maps and reports, announcing the final score and the winners, the first swells, noticing a dropped or silent connection, that the timer looks at every room, and players who act at the same moment.
 
 test/run.py plays 48 games against the built server, 30 at a time, with passes and departures in some. test/referee.py, a second version of the rules, is given only the first ground and the moves. The ground, depths, legal steps, turns, bathers, scores and winners that players are shown have to match its own.
 
