@@ -245,3 +245,27 @@ test "games in which nobody speaks all come to an end" with scenarios {
     }
   })
 }
+
+test "a player can pause partway through a line, and then finish it" with scenarios {
+  with_server(() => {
+    start_game(["a", "b"])
+    _ = send("a", "step g8")
+    wait(90s)
+    for seen in [send("a", " north\n"), receive("b")] {
+      expect seen.starts_with("Surt stamps: left heel on g8, toes north.\n")
+    }
+  })
+}
+
+test "a line that's finished after its turn ran out is obeyed as things then stand" with scenarios {
+  scenarios.run(main, settings: ["--listen", "127.0.0.1:8090", "--turn-time", "90s"], () => {
+    start_game(["a", "b"])
+    _ = send("a", "sco")
+    wait(100s)
+    for player in ["a", "b"] {
+      expect receive(player).starts_with("Surt runs out of time, and stands still.\n")
+    }
+
+    expect send("a", "re\n") == "Score: Surt 0, Thrym 0\nRound 1 of 12: Thrym to step.\n"
+  })
+}
