@@ -269,3 +269,56 @@ test "a line that's finished after its turn ran out is obeyed as things then sta
     expect send("a", "re\n") == "Score: Surt 0, Thrym 0\nRound 1 of 12: Thrym to step.\n"
   })
 }
+
+// The start of a line, and the reply once it's finished outside a game.
+table Unfinished | start: Str | spaces: Int | reply: Str {
+  nothing        | ""         | 0           | ""
+  short          | "sco"      | 0           | "Sorry: that isn't a command"
+  before_its_lf  | "score\r"  | 0           | "Sorry: there's no game yet"
+  longest        | "score"    | 251         | "Sorry: there's no game yet"
+  just_too_long  | "score"    | 252         | "Sorry: that line is too long"
+  far_too_long   | "score"    | 5000        | "Sorry: that line is too long"
+}
+
+fn Unfinished.text(self) -> Text { " ".repeat(@spaces) + @start }
+
+test "a player with an unfinished line sits through a game as a silent one does" with scenarios {
+  (unfinished, turn_of_typing, is_finished) = (each(Unfinished.all), each(0..3), each(true, false))
+  scenarios.run(main, settings: ["--listen", "127.0.0.1:8090", "--turn-time", "2h"], () => {
+    for player in ["a", "b"] { _ = send(player, "join\n") }
+
+    // Thrym types before the game, on Surt's turn or on their own, and hears all that follows.
+    news = ["The giants come", "Surt runs out of time", "Thrym runs out of time"]
+    for turn, start in news {
+      if turn == turn_of_typing { expect send("b", unfinished.text()) == "" }
+      if turn == 0 { _ = send("a", "start\n") } else { wait(2h + 1m) }
+      expect receive("b").starts_with(start)
+    }
+
+    close("a")
+    expect receive("b").contains("Game over: Thrym wins!")
+    wait(59m)
+    if is_finished {
+      reply = send("b", "\nrooms\n")
+      expect reply.starts_with(unfinished.reply) and reply.ends_with("plain: 1 waiting\n")
+      expect reply.lines().size == if unfinished is :nothing { 1 } else { 2 }
+    } else {
+      expect receive("b") == ""
+      wait(2m)
+      expect receive("b") == "You've been silent for too long. Goodbye.\n"
+    }
+  })
+}
+
+test "an unfinished line neither shortens nor lengthens the hour of silence" with scenarios {
+  (unfinished, pause) = (each(Unfinished.all), each(0m, 30m, 58m))
+  with_server(() => {
+    _ = send("a", "rooms\n")
+    wait(pause)
+    expect send("a", unfinished.text()) == ""
+    wait(59m - pause)
+    expect receive("a") == ""
+    wait(2m)
+    expect receive("a") == "You've been silent for too long. Goodbye.\n"
+  })
+}
