@@ -4,7 +4,6 @@
 - **Whose is a square that two giants have trodden on?** The spec only says that a footprint still counts after a merge. Here it counts in full for both, so a footprint can be drained or buried, but never stolen.
 - **Should a game outlive a dropped connection or a restart?** The spec doesn't say. Here a player who drops out forfeits, and nothing is saved.
 - **Should the opening be shared evenly after a player leaves?** Here it isn't. If the last two of four leave, the first player opens 9 of the 12 rounds. The alternative is to rotate among those who stayed.
-- **Should a half-typed line cost a player the game?** Here it does after a minute, even with turn time left. That affects clients that send each key as it's pressed. The alternative is to leave it to the turn timer.
 - **Should a waiting room be protected from strangers?** Here anyone can join one, start its game and leave, as often as they like. A flood of that disconnects a waiting player on a slow link. The alternatives are private rooms, or a limit on how often one can join.
 
 ## Rules that must always hold
@@ -14,7 +13,7 @@
 4. Bathers only go to lakes that suit them, and to water of the right depth.
 5. A giant alternates left and right feet, and nobody moves out of turn.
 6. A step that's refused, or only tried, changes nothing.
-7. Nobody can hold up my game by going silent or leaving.
+7. Nobody can hold up my game by leaving or going silent, even partway through a line.
 8. Everyone who stays has one turn in each round, and a pass or a legal step on that turn is accepted.
 9. Each finished round brings exactly one storm, and only a storm changes a score.
 
@@ -29,5 +28,6 @@
 - Anyone in a room may start its game, and nobody can join until it ends. The players then keep their seats, and can start another.
 - A player who leaves is skipped and can't win, though their footprints stay and still score. When only one player is left, that player wins at once, and the unfinished round has no storm. Players who tie share the win.
 - Commands ignore case. A mistyped line, or one of over 256 bytes, gets a reply that begins `Sorry:`, and the connection stays open.
-- A connection is closed after an hour of silence outside a game, after a minute partway through a line or without reading, or when it falls 128 KiB behind. The hour runs from its last line or the end of its last game, whichever is later.
+- A connection is closed after an hour of silence outside a game, after a minute without reading, or when it falls 128 KiB behind. The hour runs from its last whole line or the end of its last game, whichever is later.
+- An unfinished line counts as silence, however long it is. In a game it never closes the connection, and the turn timer passes the turn as usual. Once finished, it's obeyed whole, as things then stand.
 - `rooms` lists the first 50 rooms that can be joined, and counts the rest.

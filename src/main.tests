@@ -322,3 +322,12 @@ test "an unfinished line neither shortens nor lengthens the hour of silence" wit
     expect receive("a") == "You've been silent for too long. Goodbye.\n"
   })
 }
+
+test "a shutdown says goodbye to a player with an unfinished line" with scenarios {
+  unfinished = each(Unfinished.all)
+  with_server(() => {
+    _ = send("a", "join\n" + unfinished.text())
+    send_sigterm()
+    expect receive("a") == "The server is shutting down. Goodbye.\n"
+  })
+}

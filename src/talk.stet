@@ -9,6 +9,7 @@ import ./room { GuestId, Refusal }
 import ./stance { Misstep }
 
 const max_line_size = 256
+const max_silence = 60m  // People wait for their friends to arrive.
 
 const greeting = """
   Welcome to Lakes in Giant Footprints.
@@ -17,8 +18,7 @@ const greeting = """
   """
 
 pub const options: listener.Options = listener.Options {
-  idle_timeout: 60m,  // People wait for their friends to arrive.
-  read_timeout: 60s,
+  idle_timeout: forever,  // It would count from the last byte, and Silence counts whole lines.
   shutdown_timeout: 4s,
   files_per_connection: 0,
   memory_per_connection: 2 * hall.max_outbox_size,
@@ -32,45 +32,52 @@ fn dismiss(guest: GuestId) {
   shared_state.change(Shared, (state, tx) => state.dismiss(edit tx, guest))
 }
 
-// The time since a guest's last line. `excused` is the part of it up to the end of their last game.
-type Silence { began: MonotonicTime, excused: Duration = 0s, was_playing: Bool = false }
+// It began with a guest's last whole line, or the end of their last game if that was later.
+type Silence { began: MonotonicTime, was_playing: Bool = false }
 
 fn Silence.new() -> Silence { Silence { began: Clock.monotonic() } }
 
-// Returns how long the silence may last in all, since the listener counts from its beginning.
 // A player may wait a long time for their turn, and the turn timer ends every game.
-fn Silence.limit(edit self, is_playing: Bool) -> Duration {
-  if @was_playing { @excused = Clock.monotonic() - @began }
+fn Silence.time_left(edit self, is_playing: Bool) -> Duration {
+  if @was_playing { @began = Clock.monotonic() }
   @was_playing = is_playing
-  if is_playing { forever } else { @excused + options.idle_timeout }
+  if is_playing { forever } else { @began + max_silence - Clock.monotonic() }
 }
 
 pub fn handle_connection(edit connection: listener.Connection) {
   visit = Visit { guest: shared_state.change(Shared, (state, _) => state.admit()) }
   connection.send(greeting)
-  var silence = Silence()
+  var silence = Silence(), is_too_long = false
   loop {
     outbox = shared_state.change(Shared, (state, _) => state.take_outbox(visit.guest))
     connection.send(outbox.text)
     if outbox.is_last { return }
 
     is_playing = shared_state.read(Shared, state => state.is_playing(visit.guest))
-    connection.idle_timeout = silence.limit(is_playing)
     connection.mark_idle()
-    line = connection.read_line_or(
-      max_line_size,
-      hall.output_added.derive(visit.guest),
-      () => shared_state.read(Shared, state => state.has_output(visit.guest)),
+    line = tasks.limit_waits(
+      silence.time_left(is_playing),
+      () => connection.read_line_or(
+        max_line_size,
+        hall.output_added.derive(visit.guest),
+        () => shared_state.read(Shared, state => state.has_output(visit.guest)),
+      ),
     ) catch :too_long {
-      connection.skip_line()
-      silence = Silence()
-      refuse(visit.guest, "that line is too long")
+      // Drop only what has arrived, since skip_line would wait for the rest and send nothing.
+      connection.skip(connection.buffered().find_or_end('\n'))
+      is_too_long = true
       continue
     }
 
     typed = line else continue
     silence = Silence()
-    obey(visit.guest, typed)
+    if is_too_long {
+      refuse(visit.guest, "that line is too long")
+    } else {
+      obey(visit.guest, typed)
+    }
+
+    is_too_long = false
   }
 }
 
