@@ -113,3 +113,23 @@ test "the last storm still comes if the game's last mover leaves" {
   expect game.leave(game.mover().giant)?.round == 12
   expect game.is_over()
 }
+
+// Everyone passes to the end. Returns the mark of each round's first mover from here on.
+fn Game.openers(edit self) -> Text { @play_out().words().map(round => round[..1]).join("") }
+
+test "those who stay share the openings evenly" {
+  var pair = flat_game(4), trio = flat_game(4)
+  _ = pair.leave(:wade)
+  _ = pair.leave(:ymir)
+  expect pair.openers() == "st".repeat(6)
+
+  _ = trio.leave(:thrym)
+  expect trio.openers() == "swy".repeat(4)
+}
+
+test "an opener who leaves without moving has still opened that round" {
+  var game = flat_game(3)
+  for _ in 0..3 { _ = game.end_turn() }
+  expect game.mover().giant == :thrym and game.leave(:thrym) is none
+  expect game.play_out().starts_with("ws2 ws3 sw4 ws5 ")
+}
