@@ -133,3 +133,44 @@ test "an opener who leaves without moving has still opened that round" {
   expect game.mover().giant == :thrym and game.leave(:thrym) is none
   expect game.play_out().starts_with("ws2 ws3 sw4 ws5 ")
 }
+
+type Passes = Int where 0 <= it <= 9
+
+// Some turns are passed, and then this giant leaves, if it's in the game.
+data Departure { passes: Passes, giant: Giant }
+
+// Those of `stayers` who come after `giant` in joining order, wrapping round.
+fn stayers_after(giant: Giant, stayers: [Giant]) -> List<Giant> {
+  stayers.filter(other => Int(other) > Int(giant))
+    + stayers.filter(other => Int(other) <= Int(giant))
+}
+
+test "whoever leaves and when, the opening goes round those who stay" (
+  departures: List<Departure>,
+) {
+  count = each(3, 4)
+  var game = flat_game(count), stayers = copy Giant.all[..count]
+  var round = 1, opener = Giant.surt, waiting = copy stayers
+  leavers = departures.flat_map(one => List<Giant?>.filled(one.passes, none) + [some(one.giant)])
+  for event in leavers + List<Giant?>.filled(48, none) {
+    if round > 12 or stayers.size < 2 { break }
+    expect not game.is_over() and game.round() == round and game.mover().giant == waiting[0]
+
+    if event is some(leaver) {
+      if stayers.has(leaver) { _ = game.leave(leaver) }
+      stayers.retain(giant => giant != leaver)
+      waiting.retain(giant => giant != leaver)
+    } else {
+      _ = game.end_turn()
+      waiting.remove(0)
+    }
+
+    if waiting.is_empty() {
+      round += 1
+      waiting = stayers_after(opener, stayers)
+      opener = waiting[0]
+    }
+  }
+
+  expect game.is_over()
+}

@@ -81,6 +81,7 @@ class Referee:
         self.scores = {giant: 0 for giant in giants}
         self.stayers = list(giants)
         self.round = 1
+        self.opener = giants[0]  # who had the turn when this round began
         self.waiting = list(giants)  # who has yet to move in this round
         self.reports = []  # the lines that the storms so far should have printed
 
@@ -129,9 +130,10 @@ class Referee:
         if not self.waiting:
             self.storm()
             giants = list(self.scores)
-            opener = self.round % len(giants)
-            order = giants[opener:] + giants[:opener]
+            after = giants.index(self.opener) + 1
+            order = giants[after:] + giants[:after]
             self.waiting = [giant for giant in order if giant in self.stayers]
+            self.opener = self.waiting[0]
             self.round += 1
 
     def storm(self):
