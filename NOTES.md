@@ -3,7 +3,6 @@
 ## Open questions
 - **Whose is a square that two giants have trodden on?** The spec only says that a footprint still counts after a merge. Here it counts in full for both, so a footprint can be drained or buried, but never stolen.
 - **Should a game outlive a dropped connection or a restart?** The spec doesn't say. Here a player who drops out forfeits, and nothing is saved.
-- **Should the opening be shared evenly after a player leaves?** Here it isn't. If the last two of four leave, the first player opens 9 of the 12 rounds. The alternative is to rotate among those who stayed.
 - **Should a waiting room be protected from strangers?** Here anyone can join one, start its game and leave, as often as they like. A flood of that disconnects a waiting player on a slow link. The alternatives are private rooms, or a limit on how often one can join.
 
 ## Rules that must always hold
@@ -16,9 +15,11 @@
 7. Nobody can hold up my game by leaving or going silent, even partway through a line.
 8. Everyone who stays has one turn in each round, and a pass or a legal step on that turn is accepted.
 9. Each finished round brings exactly one storm, and only a storm changes a score.
+10. Nobody opens two rounds running.
 
 ## Other rules
-- Players get the giants Surt, Thrym, Wade and Ymir, whichever is the first that's free. They move in the order that they joined, and each round is opened by the next player along. So with two players, each moves twice running, once on either side of a storm. A player who has left keeps their place in that order, and the next who's still there opens for them.
+- Players get the giants Surt, Thrym, Wade and Ymir, whichever is the first that's free.
+- The first to have joined opens round 1. Each later round is opened by the next player who's still there, in joining order, after the last round's opener. A round's opener is whoever had the turn when it began, even if they then left without moving. The others follow in joining order, wrapping round, and a departure doesn't reorder the round under way. So with two players, each moves twice running, once on either side of a storm.
 - The foot that's about to step is in the air, so the map doesn't show it, and it may land where it stood.
 - Each game's plain is 14 by 14, and level apart from four low swells at random places.
 - Where the edge cuts a rim short, its earth is dealt out over the rest of the rim in reading order.

@@ -34,7 +34,7 @@ Type `rules` for [the full rules](src/rules.txt), and `help` for the commands. `
 - **Footprints** are never removed or given to another giant.
 - **Scores** start at 0, and only a storm changes one. It adds just the fares of the bathers in that giant's own footprints, doubled at a best lake, whoever shares the lake. The winners are the highest scorers who stayed.
 - **Legal steps.** The mover's step is accepted just when it keeps the rules of the stride, is wholly on the board and misses every standing foot. Feet alternate, beginning with the left. The steps worked out for `moves`, and the ground worked out for `try`, follow the same rules.
-- **Turns.** It's always the turn of a player who's still there. Everyone who stays has one turn in each round, and each round that's finished brings exactly one storm. A game ends after 12 rounds, or at once if only one player is left.
+- **Turns.** It's always the turn of a player who's still there. Everyone who stays has one turn in each round, and each round that's finished brings exactly one storm. Each round after the first is opened by the next player who's still there, in joining order, after the last opener, so nobody opens two running. The others follow in that order. A game ends after 12 rounds, or at once if only one player is left.
 - **A room** takes a step or a pass only from the player whose turn it is, never refuses their pass or legal step, and makes just that move in the game. A refused move or a `try` leaves the game as it was. The players in a game are just those who are seated, with one giant each, and one who leaves takes only their own giant out.
 - **Time.** When the timer looks at a room, it passes one turn if that turn is overdue, and otherwise changes nothing. Each new turn restarts the clock. Looking around, a refused move and another player's leaving don't.
 
@@ -42,7 +42,7 @@ Type `rules` for [the full rules](src/rules.txt), and `help` for the commands. `
 
 They cover one room and its game, and calls that return. They don't rule out a panic, and they say nothing of the text that players type or see.
 
-The claims take a few things from the code, so these are only tested: the squares' rows, columns and edges, each bather's fare and the room that they need, and which player opens each round after the first.
+The claims take a few things from the code, so these are only tested: the squares' rows, columns and edges, and each bather's fare and the room that they need.
 
 ## What's only tested
 

@@ -6,21 +6,28 @@ import ./plain { Plain }
 import ./player { Player }
 import ./stance { Misstep, Stance }
 import ./storm
-import ./turns
+import ./turns { Turn }
 
-// `turns_taken` includes the turns that were skipped for players who have left.
-pub type Game { pub readonly plain: Plain, pub readonly players: List<Player>, turns_taken: Size }
-  claim 2 <= @players.size <= 4
+pub type Game { pub readonly plain: Plain, pub readonly players: List<Player>, turn: Turn }
+  claim 2 <= @players.size <= 4 and @turn.is_among(@players)
   claim @players.all_distinct(player => player.giant)
 
   // The game never waits for a player who has left.
-  claim turns.is_over(@players, @turns_taken)
-    or not @players[turns.mover(@turns_taken, @players.size)].has_left
+  claim turns.is_over(@players, @turn) or not @players[@turn.mover].has_left
 
   // Nor do their feet stay in anyone's way.
   claim every player in @players {
     if player.has_left {
       player.stance.planted is none and player.stance.trailing is none
+    }
+  }
+
+  // Nobody opens two rounds running. A round's opener is whoever had the turn when it began.
+  claim every method {
+    if @turn.round == (old @turn).round {
+      @turn.opener == (old @turn).opener
+    } else {
+      @turn.opener == @turn.mover and @turn.opener != (old @turn).opener
     }
   }
 
@@ -56,25 +63,24 @@ spec fn Rainfall.reports(self, before: [Player], after: [Player]) -> Bool {
 pub fn Game.new(giants: [Giant], take plain: Plain) -> Game {
   require 2 <= giants.size <= 4
   proved require giants.all_distinct(giant => giant)
-  claim result.turns_taken == 0 and not result.is_over() and result.plain == plain
+  claim result.turn == Turn { round: 1, opener: 0, mover: 0 }
+  claim not result.is_over() and result.plain == plain
   claim result.players == giants.map(giant => Player { giant })
   claim every player in result.players { player.score == 0 }
 
-  Game { plain, players: giants.map(giant => Player { giant }), turns_taken: 0 }
+  Game { plain, players: giants.map(giant => Player { giant }), turn: turns.first }
 }
 
-pub fn Game.round(self) -> Int { turns.round(@turns_taken, @players.size) }
+pub fn Game.round(self) -> Int { @turn.round }
 
 pub fn Game.is_over(self) -> Bool {
   // A room drops its game on this answer, so it mustn't cut a game short.
   claim result == (@round() > 12 or @players.count(player => not player.has_left) < 2)
 
-  turns.is_over(@players, @turns_taken)
+  turns.is_over(@players, @turn)
 }
 
-fn Game.mover_index(self) -> Int { turns.mover(@turns_taken, @players.size) }
-
-pub fn Game.mover(self) -> read Player { @players[@mover_index()] }
+pub fn Game.mover(self) -> read Player { @players[@turn.mover] }
 
 // Returns the highest scorers among those who stayed.
 pub fn Game.winners(self) -> List<Giant> {
@@ -95,7 +101,7 @@ pub fn Game.winners(self) -> List<Giant> {
 spec fn Game.is_underfoot(self, square: Square) -> Bool {
   any i, player in @players {
     (player.stance.planted is some(front) and front.covers(square))
-      or (i != @mover_index() and player.stance.trailing is some(back) and back.covers(square))
+      or (i != @turn.mover and player.stance.trailing is some(back) and back.covers(square))
   }
 }
 
@@ -126,7 +132,7 @@ pub fn Game.standing_on(self, square: Square) -> Giant? {
   claim (result is not none) == @is_underfoot(square)
 
   for index, player in @players {
-    is_lifted = index == @mover_index()
+    is_lifted = index == @turn.mover
     if player.stance.planted is some(sole) and sole.covers(square) { return player.giant }
     if not is_lifted and player.stance.trailing is some(sole) and sole.covers(square) {
       return player.giant
@@ -184,21 +190,21 @@ pub fn Game.step(edit self, heel: Square, facing: Facing) -> Rainfall? fails Mis
       and @plain.footprints == (old @plain).footprints + [print]
       and print.maker == (old self).mover().giant
       and print.sole.foot.side != (old self).mover().stance.planted?.foot.side
-      and @players[(old self).mover_index()].stance.planted == print.sole
-      and @players[(old self).mover_index()].stance.trailing == (old self).mover().stance.planted
+      and @players[(old @turn).mover].stance.planted == print.sole
+      and @players[(old @turn).mover].stance.trailing == (old self).mover().stance.planted
   }
 
   // Nobody else's feet move.
   claim @players.size == (old @players).size
   claim every i in 0..@players.size {
-    i == (old self).mover_index() or @players[i].stance == (old @players)[i].stance
+    i == (old @turn).mover or @players[i].stance == (old @players)[i].stance
   }
 
   claim every i, was in old @players { @players[i].has_left == was.has_left }
   claim if succeeds { @is_turn_after(old self, result) }
 
   sole = @landing(heel, facing)
-  index = @mover_index()
+  index = @turn.mover
   @players[index].stance.plant(sole)
   @plain.stamp(@players[index].giant, sole)
   @end_turn()
@@ -213,14 +219,13 @@ pub fn Game.end_turn(edit self) -> Rainfall? {
   claim every i, was in old @players { @players[i].has_left == was.has_left }
   claim @is_turn_after(old self, result)
 
-  move_on(edit @players, edit @turns_taken, @plain)
+  move_on(edit @players, edit @turn, @plain)
 }
 
 // One turn has ended since `before`. There was one storm if that ended the round, or else none.
 // A storm's report has the points that were really added.
 spec fn Game.is_turn_after(self, before: Game, rain: Rainfall?) -> Bool {
-  @turns_taken > before.turns_taken
-    and turns.follows(@players, before.turns_taken, @turns_taken)
+  turns.follows(@players, before.turn, @turn)
     and rain?.round == if @round() > before.round() { some(before.round()) } else { none }
     and if rain is some(fall) { fall.reports(before.players, @players) }
 }
@@ -238,38 +243,38 @@ pub fn Game.leave(edit self, giant: Giant) -> Rainfall? {
     @players[i].has_left == (was.has_left or was.giant == giant)
   }
 
-  claim if (old self).mover().giant == giant and not turns.is_over(@players, old @turns_taken) {
+  claim if (old self).mover().giant == giant and not turns.is_over(@players, old @turn) {
     @is_turn_after(old self, result)
   } else {
-    @turns_taken == old @turns_taken and result is none
+    @turn == old @turn and result is none
   }
 
   index = @players.find_where(player => player.giant == giant) else panic("not in this game")
   @players[index].has_left = true
   @players[index].stance = Stance()
-  was_mover = index == turns.mover(@turns_taken, @players.size)
-  if not was_mover or turns.is_over(@players, @turns_taken) { return none }
-  move_on(edit @players, edit @turns_taken, @plain)
+  was_mover = index == @turn.mover
+  if not was_mover or turns.is_over(@players, @turn) { return none }
+  move_on(edit @players, edit @turn, @plain)
 }
 
 // Ends a turn. It takes a game's parts, since they aren't a valid Game if the mover has just left.
-fn move_on(edit players: List<Player>, edit turn: Size, plain: Plain) -> Rainfall? {
-  proved require 2 <= players.size <= 4 and not turns.is_over(players, turn)
+fn move_on(edit players: List<Player>, edit turn: Turn, plain: Plain) -> Rainfall? {
+  proved require turn.is_among(players) and not turns.is_over(players, turn)
   claim players.size == (old players).size
   claim every i, was in old players { players[i] == Player { ..was, score: players[i].score } }
-  claim turn > old turn and not players[turns.mover(turn, players.size)].has_left
+  claim turn.is_among(players) and not players[turn.mover].has_left
   claim turns.follows(players, old turn, turn)
-  spec ended = turns.round(old turn, old players.size)
-  claim result?.round == if turns.round(turn, players.size) > ended { some(ended) } else { none }
+  spec ended = (old turn).round
+  claim result?.round == if turn.round > ended { some(ended) } else { none }
   claim if result is some(rain) { rain.reports(old players, players) }
   claim every i, was in old players {
     players[i].score - was.score
       == if result is none { 0 } else { storm.takings(storm.over(plain).parties, plain, was.giant) }
   }
 
-  round = turns.round(turn, players.size)
+  round = turn.round
   turn = turns.next(players, turn)
-  if turns.round(turn, players.size) == round { return none }
+  if turn.round == round { return none }
 
   parties = storm.over(plain).parties
   gains = players.map(player => storm.points(parties, plain, player.giant))

@@ -104,7 +104,7 @@ fn Game.play_out(edit self) -> Text {
 test "skipping the end of one round and the start of the next brings one storm" {
   var game = flat_game(4)
   expect game.leave(:thrym) is none and game.leave(:ymir) is none
-  expect game.play_out() == "sw1 ws2 ws3 sw4 sw5 ws6 ws7 sw8 sw9 ws10 ws11 sw12 "
+  expect game.play_out() == "sw1 ws2 sw3 ws4 sw5 ws6 sw7 ws8 sw9 ws10 sw11 ws12 "
 }
 
 test "the last storm still comes if the game's last mover leaves" {

@@ -1,143 +1,115 @@
-// The order of play. Turns are numbered from 0, and include those of players who have left.
+// The order of play. A player's index is their place in joining order, and stays if they leave.
 import ./player { Player }
 
-// Two, three and four all divide this, so everyone steps last before a storm equally often.
+// Two, three and four all divide this, so if nobody leaves, everyone opens equally often.
 pub const rounds = 12
 
-type HeadCount = Int where 2 <= it <= 4
+// `opener` had the turn when this round began, and may have left since.
+pub data Turn { round: Size, opener: Size, mover: Size }
 
-pub fn round(turn: Size, count: HeadCount) -> Int { turn / count + 1 }
+pub const first = Turn { round: 1, opener: 0, mover: 0 }
 
-// Each round is opened by the next player along.
-pub fn mover(turn: Size, count: HeadCount) -> Int { (turn + round(turn, count) - 1) % count }
+pub spec fn Turn.is_among(self, players: [Player]) -> Bool {
+  2 <= players.size <= 4 and @round >= 1 and @opener < players.size and @mover < players.size
+}
 
-pub fn is_over(players: [Player], turn: Size) -> Bool {
+pub fn is_over(players: [Player], turn: Turn) -> Bool {
   require 2 <= players.size <= 4
 
   // A game goes on for twelve whole rounds, as long as two are left to play it.
   claim (not result)
-    == (turn < 12 * players.size and any j in 0..players.size {
+    == (turn.round <= 12 and any j in 0..players.size {
       any i in 0..j { not players[i].has_left and not players[j].has_left }
     })
 
-  round(turn, players.size) > rounds or players.count(player => not player.has_left) < 2
+  turn.round > rounds or players.count(player => not player.has_left) < 2
 }
 
-// How many players come before the one at `index`, in the round that `turn` is in.
-pub spec fn place(turn: Size, count: HeadCount, index: Int) -> Int {
-  opener = (round(turn, count) - 1) % count
+// How many players come before the one at `index`, in a round that `opener` opens.
+pub spec fn place(opener: Int, count: Int, index: Int) -> Int {
   if index >= opener { index - opener } else { index + count - opener }
 }
 
 // The player at `index` is still there, and has yet to move in this round.
-pub spec fn is_due(players: [Player], turn: Size, index: Int) -> Bool {
-  2 <= players.size <= 4
-    and 0 <= index < players.size
+pub spec fn is_due(players: [Player], turn: Turn, index: Int) -> Bool {
+  0 <= index < players.size
     and not players[index].has_left
-    and place(turn, players.size, index) >= turn % players.size
+    and place(turn.opener, players.size, index) >= place(turn.opener, players.size, turn.mover)
 }
 
 // Between these turns, the mover has moved, and nobody else has lost or gained a turn. The round
-// ends just when nobody is left to move, and then everyone who's still there is due again.
-pub spec fn follows(players: [Player], before: Size, after: Size) -> Bool {
+// ends just when nobody is left to move. Then everyone who's still there is due again, and the
+// first of them after the last opener opens.
+pub spec fn follows(players: [Player], before: Turn, after: Turn) -> Bool {
   count = players.size
-  if not 2 <= count <= 4 { return false }
-  moved = mover(before, count)
-  if any i in 0..count { i != moved and is_due(players, before, i) } {
-    round(after, count) == round(before, count) and every i in 0..count {
-      is_due(players, after, i) == (i != moved and is_due(players, before, i))
-    }
+  if any i in 0..count { i != before.mover and is_due(players, before, i) } {
+    after.round == before.round
+      and after.opener == before.opener
+      and place(before.opener, count, after.mover) > place(before.opener, count, before.mover)
+      and every i in 0..count {
+        is_due(players, after, i) == (i != before.mover and is_due(players, before, i))
+      }
   } else {
-    round(after, count) == round(before, count) + 1
-      and every i in 0..count { is_due(players, after, i) == not players[i].has_left }
+    after.round == before.round + 1
+      and after.mover == after.opener
+      and after.opener != before.opener
+      and every i in 0..count {
+        is_due(players, after, i) == not players[i].has_left
+          and if 0 < place(before.opener, count, i) < place(before.opener, count, after.opener) {
+            players[i].has_left
+          }
+      }
   }
 }
 
 // Nobody moves twice in a round, or ahead of someone who comes before them.
-pub proof fn mover_is_first_due(players: [Player], turn: Size) {
-  require 2 <= players.size <= 4
-
-  spec index = mover(turn, players.size)
-  claim players[index].has_left or is_due(players, turn, index)
+pub proof fn mover_is_first_due(players: [Player], turn: Turn) {
+  require turn.is_among(players)
+  claim players[turn.mover].has_left or is_due(players, turn, turn.mover)
   claim every i in 0..players.size {
-    if i != index and is_due(players, turn, i) {
-      place(turn, players.size, index) < place(turn, players.size, i)
+    if i != turn.mover and is_due(players, turn, i) {
+      place(turn.opener, players.size, turn.mover) < place(turn.opener, players.size, i)
     }
   }
 }
 
 // Returns the next turn of a player who's still there.
-pub fn next(players: [Player], turn: Size) -> Size {
-  proved require 2 <= players.size <= 4 and not is_over(players, turn)
-  claim result > turn and not players[mover(result, players.size)].has_left
+pub fn next(players: [Player], turn: Turn) -> Turn {
+  proved require turn.is_among(players) and not is_over(players, turn)
+  claim result.is_among(players) and not players[result.mover].has_left
   claim follows(players, turn, result)
   claim terminates
 
-  spec end_of_next_round = (round(turn, players.size) + 1) * players.size
-  var later: Size = turn + 1
-  while players[mover(later, players.size)].has_left {
-    invariant turn < later < end_of_next_round
-    invariant every skipped in turn + 1..later { is_skipped(players, skipped) }
-    decreases end_of_next_round - later
-
-    // A whole round can't be skipped, unless everyone has left.
-    prove every i in 0..players.size {
-      if later + 1 == end_of_next_round { players[i].has_left }
-    } by {
-      prove later % players.size == players.size - 1
-      own = own_turn(later, players.size, i)
-      moves_on_own_turn(later, players.size, i, own)
-      prove is_skipped(players, own)
-    }
-
-    later += 1
+  if next_in_round(players, turn.opener, turn.mover) is some(mover) {
+    return Turn { ..turn, mover }
   }
 
-  proof skipping_loses_no_turn(players, turn, later)
-  later
+  opener = next_in_round(players, turn.opener, turn.opener) else panic("only one player is left")
+  Turn { round: turn.round + 1, opener, mover: opener }
 }
 
-spec fn is_skipped(players: [Player], turn: Size) -> Bool {
-  opaque
-  2 <= players.size <= 4 and players[mover(turn, players.size)].has_left
-}
-
-proof fn skipping_loses_no_turn(players: [Player], before: Size, after: Size) {
+// Returns the first player after `index` who's still there, before it comes round to `opener`.
+fn next_in_round(players: [Player], opener: Size, index: Size) -> Size? {
   spec count = players.size
 
-  require 2 <= count <= 4, before < after, round(after, count) <= round(before, count) + 1
-  require not players[mover(after, count)].has_left
-  require every skipped in before + 1..after { is_skipped(players, skipped) }
-
-  claim follows(players, before, after)
-
-  prove place(before, count, mover(before, count)) == before % count
-  prove place(after, count, mover(after, count)) == after % count
-
-  // Whoever had a skipped turn in the old round has left.
-  prove every i in 0..count {
-    if before < own_turn(before, count, i) < after { players[i].has_left }
-  } by {
-    moves_on_own_turn(before, count, i, own_turn(before, count, i))
-    prove is_skipped(players, own_turn(before, count, i))
+  proved require 2 <= count <= 4 and opener < count and index < count
+  claim if result is some(found) { found < count and not players[found].has_left }
+  spec end = if result is some(found) { place(opener, count, found) } else { count }
+  claim end > place(opener, count, index)
+  claim every i in 0..count {
+    if place(opener, count, index) < place(opener, count, i) < end { players[i].has_left }
   }
 
-  // So has whoever had one in the new round.
-  prove every i in 0..count {
-    if before < own_turn(after, count, i) < after { players[i].has_left }
-  } by {
-    // That turn was theirs, so skipping it shows that they had gone.
-    moves_on_own_turn(after, count, i, own_turn(after, count, i))
-    prove is_skipped(players, own_turn(after, count, i))
+  for ahead in 1..players.size {
+    invariant place(opener, count, index) + ahead <= count
+    invariant every i in 0..count {
+      if 0 < place(opener, count, i) - place(opener, count, index) < ahead { players[i].has_left }
+    }
+
+    other = (index + ahead) % players.size
+    if other == opener { break }
+    if not players[other].has_left { return other }
   }
-}
 
-// The turn of the player at `index`, in the round that `turn` is in.
-spec fn own_turn(turn: Size, count: HeadCount, index: Int) -> Int {
-  turn - turn % count + place(turn, count, index)
-}
-
-proof fn moves_on_own_turn(turn: Size, count: HeadCount, index: Int, own: Size) {
-  require 0 <= index < count, own == own_turn(turn, count, index)
-  claim mover(own, count) == index
+  none
 }
