@@ -331,3 +331,36 @@ test "a shutdown says goodbye to a player with an unfinished line" with scenario
     expect receive("a") == "The server is shutting down. Goodbye.\n"
   })
 }
+
+const too_many_joins = "Sorry: too many have joined that room just now. Try again in a minute.\n"
+
+test "a room takes ten joins in a minute, from all connections together" with scenarios {
+  with_server(() => {
+    began = checkpoint().at
+    _ = send("a", "join fen\n")
+    for i in 0..9 {
+      expect send("visitor-{i}", "join fen\nleave\n").contains("You are Thrym")
+    }
+
+    for player in ["a", "b", "c"] { _ = receive(player) }
+    expect send("b", "join fen\n") == too_many_joins
+    expect send("b", "join bog\n").starts_with("You are Surt")
+
+    while checkpoint().at - began < 59_000 {
+      expect send("c", "join fen\n") == too_many_joins
+      expect receive("a") == ""  // This takes a second.
+    }
+
+    wait(1500ms)
+    expect send("c", "join fen\n").starts_with("You are Thrym")
+  })
+}
+
+test "a stranger who keeps starting and leaving can't throw a waiting player out" with scenarios {
+  with_server(() => {
+    _ = send("a", "join\n")
+    for _ in 0..10 { _ = send("stranger", "join\nstart\nleave\n".repeat(20)) }
+    expect not receive("a").contains("You fell too far behind")
+    expect send("a", "rooms\n") == "plain: 1 waiting\n"
+  })
+}
