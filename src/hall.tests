@@ -19,3 +19,63 @@ test "a long list of rooms is cut short, and guests leave nothing behind" {
   for guest in hall.guests.keys() { hall.dismiss(edit tx, guest) }
   expect hall.rooms.is_empty() and hall.guests.is_empty()
 }
+
+type Seconds = Int where 0 <= it <= 70
+type Repeats = Int where 1 <= it <= 12
+type Stranger = Int where 0 <= it < 4
+
+// After a pause, a stranger keeps joining and doing something. They may leave after each time.
+data Burst {
+  pause: Seconds,
+  stranger: Stranger,
+  action: command.Action,
+  leaves: Bool,
+  times: Repeats,
+}
+
+// Returns why the order was refused, or "" if it wasn't.
+fn Hall.try_order(edit self, guest: GuestId, order: Command) -> Text {
+  var tx = Tx.for_test()
+  @obey(edit tx, guest, order) catch refusal { return "{refusal}" }
+  ""
+}
+
+test "whatever strangers do, ten join in a minute, and a host hears little" (bursts: List<Burst>) {
+  var hall = Hall {}
+  host = hall.admit()
+  strangers = [hall.admit(), hall.admit(), hall.admit(), hall.admit()]
+  expect hall.try_order(host, :join("fen")) == ""
+  var joins: List<MonotonicTime> = [Clock.monotonic()], heard = List<(MonotonicTime, Int)>()
+
+  for burst in bursts {
+    _ = tasks.sleep(1s * burst.pause)
+    (now, stranger) = (Clock.monotonic(), strangers[burst.stranger])
+    for _ in 0..burst.times {
+      before = copy hall.rooms.at("fen")
+      expected = if hall.guests.at(stranger).room is not none {
+        "already_seated"
+      } else if before.is_playing() {
+        "room_is_busy"
+      } else if before.head_count() == 4 {
+        "room_is_full"
+      } else if joins.count(time => now - time <= 60s) >= 10 {
+        "too_many_joins"
+      } else {
+        ""
+      }
+
+      expect hall.try_order(stranger, :join("fen")) == expected
+      if expected == "" {
+        joins.push(now)
+      } else {
+        expect hall.rooms.at("fen") == before and not hall.has_output(host)
+      }
+
+      _ = hall.try_order(stranger, :play(burst.action))
+      if burst.leaves { _ = hall.try_order(stranger, :leave) }
+      heard.push((now, hall.take_outbox(host).text.size))
+    }
+
+    expect heard.filter(((time, _)) => now - time <= 60s).sum(((_, size)) => size) < 40_000
+  }
+}
