@@ -3,7 +3,6 @@
 ## Open questions
 - **Whose is a square that two giants have trodden on?** The spec only says that a footprint still counts after a merge. Here it counts in full for both, so a footprint can be drained or buried, but never stolen.
 - **Should a game outlive a dropped connection or a restart?** The spec doesn't say. Here a player who drops out forfeits, and nothing is saved.
-- **Should a waiting room be protected from strangers?** Here anyone can join one, start its game and leave, as often as they like. A flood of that disconnects a waiting player on a slow link. The alternatives are private rooms, or a limit on how often one can join.
 
 ## Rules that must always hold
 1. Water stands exactly as high as the lowest escape route to the board's edge allows.
@@ -16,6 +15,7 @@
 8. Everyone who stays has one turn in each round, and a pass or a legal step on that turn is accepted.
 9. Each finished round brings exactly one storm, and only a storm changes a score.
 10. Nobody opens two rounds running.
+11. A refused join changes nothing, for me or for the room.
 
 ## Other rules
 - Players get the giants Surt, Thrym, Wade and Ymir, whichever is the first that's free.
@@ -27,8 +27,9 @@
 - The map always shows the water that a storm would leave now, so no water is carried over between storms.
 - A lake is named after its first square in reading order. Water outside any footprint counts toward a lake's size, but its bathers score for nobody.
 - Anyone in a room may start its game, and nobody can join until it ends. The players then keep their seats, and can start another.
+- A room admits at most 10 joins in any 60 seconds, from all connections together, counting the one that made it. A join stops counting once it's over 60 seconds old. A refused join doesn't count, and nobody else hears of it. Every other refusal of a join comes first. A room that empties forgets its count.
 - A player who leaves is skipped and can't win, though their footprints stay and still score. When only one player is left, that player wins at once, and the unfinished round has no storm. Players who tie share the win.
 - Commands ignore case. A mistyped line, or one of over 256 bytes, gets a reply that begins `Sorry:`, and the connection stays open.
 - A connection is closed after an hour of silence outside a game, after a minute without reading, or when it falls 128 KiB behind. The hour runs from its last whole line or the end of its last game, whichever is later.
 - An unfinished line counts as silence, however long it is. In a game it never closes the connection, and the turn timer passes the turn as usual. Once finished, it's obeyed whole, as things then stand.
-- `rooms` lists the first 50 rooms that can be joined, and counts the rest.
+- `rooms` lists the first 50 rooms that have a free seat and no game, even one that has had its 10 joins, and counts the rest.

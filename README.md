@@ -25,6 +25,8 @@ Everyone steps once in each of 12 rounds, and a storm ends each round. Paddlers,
 
 Type `rules` for [the full rules](src/rules.txt), and `help` for the commands. `join ROOM` lets several games run at once. A turn is passed after five minutes, which `--turn-time 90s` changes. Games are kept in memory only, and anyone who can reach the port can play.
 
+Rooms aren't private. Anyone can list those that are waiting, take a free seat and start the game. So that a stranger can't flood you, a room admits at most 10 joins in any 60 seconds.
+
 ## What's proved
 
 - **Water** on every square stands exactly as high as the lowest escape route to the edge allows, on any ground.
@@ -36,6 +38,7 @@ Type `rules` for [the full rules](src/rules.txt), and `help` for the commands. `
 - **Legal steps.** The mover's step is accepted just when it keeps the rules of the stride, is wholly on the board and misses every standing foot. Feet alternate, beginning with the left. The steps worked out for `moves`, and the ground worked out for `try`, follow the same rules.
 - **Turns.** It's always the turn of a player who's still there. Everyone who stays has one turn in each round, and each round that's finished brings exactly one storm. Each round after the first is opened by the next player who's still there, in joining order, after the last opener, so nobody opens two running. The others follow in that order. A game ends after 12 rounds, or at once if only one player is left.
 - **A room** takes a step or a pass only from the player whose turn it is, never refuses their pass or legal step, and makes just that move in the game. A refused move or a `try` leaves the game as it was. The players in a game are just those who are seated, with one giant each, and one who leaves takes only their own giant out.
+- **Joins.** A room admits at most 10 joins in any 60 seconds. Within that limit, it refuses one only if it's full or in a game. A refused join leaves the room as it was.
 - **Time.** When the timer looks at a room, it passes one turn if that turn is overdue, and otherwise changes nothing. Each new turn restarts the clock. Looking around, a refused move and another player's leaving don't.
 
 ### Where the proofs stop
@@ -46,7 +49,7 @@ The claims take a few things from the code, so these are only tested: the square
 
 ## What's only tested
 
-Reading commands, getting each one to its sender's room, the maps and reports, announcing the final score and the winners, the first swells, noticing a dropped or silent connection, that the timer looks at every room, and players who act at the same moment.
+Reading commands, getting each one to its sender's room, giving a room the time of each join, which refusal a join gets, the maps and reports, announcing the final score and the winners, the first swells, noticing a dropped or silent connection, that the timer looks at every room, and players who act at the same moment.
 
 test/run.py plays 48 games against the built server, 30 at a time, with passes and departures in some. test/referee.py, a second version of the rules, is given only the first ground and the moves. The ground, depths, legal steps, turns, bathers, scores and winners that players are shown have to match its own.
 

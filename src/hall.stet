@@ -111,7 +111,7 @@ fn Hall.join(edit self, edit tx: Tx, guest: GuestId, name: RoomName) {
   if @guests.at(guest).room is not none { fail Refusal.already_seated }
 
   // allow(slow-guard): it looks at four seats at most.
-  @rooms.get_or_insert(name, Room()).join(guest)
+  @rooms.get_or_insert(name, Room()).join(guest, Clock.monotonic())
   @guests.at_to_edit(guest).room = name
   @deliver(edit tx, name)
 }

@@ -51,8 +51,8 @@ test "whatever strangers do, ten join in a minute, and a host hears little" (bur
     _ = tasks.sleep(1s * burst.pause)
     (now, stranger) = (Clock.monotonic(), strangers[burst.stranger])
     for _ in 0..burst.times {
-      before = copy hall.rooms.at("fen")
-      expected = if hall.guests.at(stranger).room is not none {
+      (before, guest_before) = (copy hall.rooms.at("fen"), copy hall.guests.at(stranger))
+      expected = if guest_before.room is not none {
         "already_seated"
       } else if before.is_playing() {
         "room_is_busy"
@@ -68,7 +68,9 @@ test "whatever strangers do, ten join in a minute, and a host hears little" (bur
       if expected == "" {
         joins.push(now)
       } else {
-        expect hall.rooms.at("fen") == before and not hall.has_output(host)
+        after = hall.rooms.at("fen")
+        expect after.head_count() == before.head_count() and not hall.has_output(host)
+        expect hall.guests.at(stranger) == guest_before
       }
 
       _ = hall.try_order(stranger, :play(burst.action))

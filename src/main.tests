@@ -364,3 +364,25 @@ test "a stranger who keeps starting and leaving can't throw a waiting player out
     expect send("a", "rooms\n") == "plain: 1 waiting\n"
   })
 }
+
+test "of three who race for a room's tenth join, one gets in" with scenarios {
+  with_server(() => {
+    _ = send("a", "join\n")
+    _ = send("b", "join\nleave\n".repeat(8))
+    racers = ["b", "c", "d"]
+    for racer in racers { _ = receive(racer) }
+    replies = simulate(only: [], () => tasks.map(racers, racer => send(racer, "join\n")))
+    expect replies.count(reply => reply.starts_with("You are Thrym")) == 1
+    expect replies.count(reply => reply == too_many_joins) == 2
+  })
+}
+
+test "a room that empties forgets its joins" with scenarios {
+  with_server(() => {
+    _ = send("a", "join\n")
+    expect send("b", "join\nleave\n".repeat(9) + "join\n").ends_with(too_many_joins)
+    _ = send("a", "leave\n")
+    expect send("b", "join\n").starts_with("You are Surt")
+    expect send("a", "join\nleave\n".repeat(9)).count("You are Thrym") == 9
+  })
+}

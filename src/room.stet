@@ -1,5 +1,6 @@
 // One room: who sits in it, the game that they play, and what each of them is told.
 import ./command { Action }
+import ./door { Door }
 import ./foot { Facing, Foot }
 import ./game { Game, Rainfall }
 import ./giant { Giant }
@@ -19,6 +20,7 @@ pub table Refusal | reason: Str {
   already_seated  | "you're already in a room. Type leave first"
   room_is_full    | "that room is full. Join another, as in: join fen"
   room_is_busy    | "that room is in the middle of a game. Join another, as in: join fen"
+  too_many_joins  | "too many have joined that room just now. Try again in a minute"
   too_few_players | "a game needs at least two players"
   already_started | "the game has already started"
   no_game         | "there's no game yet. Type start when everyone is here"
@@ -30,6 +32,7 @@ data Seat { guest: GuestId, giant: Giant }
 // `game` is dropped as soon as it's over.
 pub type Room {
   seats: List<Seat> = [],
+  door: Door = Door(),
   game: Game? = none,
   turn_began: MonotonicTime = MonotonicTime.distant_past(),
   unsent: List<Message> = [],
@@ -39,6 +42,12 @@ pub type Room {
 
   // The giants who are still in the game are just those who have a seat.
   claim if @game is some(game) { not game.is_over() and are_players(@seats, game) }
+
+  // Nobody gets a seat without being counted at the door, and the door forgets nobody.
+  claim every pub method {
+    (old @door).history.is_prefix_of(@door.history)
+      and @door.history.size - (old @door).history.size == max(@seats.size - (old @seats).size, 0)
+  }
 
   // Each new turn has the whole of its time.
   claim every pub method {
@@ -72,17 +81,20 @@ pub fn Room.take_messages(edit self) -> List<Message> {
   replace(edit @unsent, [])
 }
 
-pub fn Room.join(edit self, guest: GuestId) fails Refusal {
+pub fn Room.join(edit self, guest: GuestId, now: MonotonicTime) fails Refusal {
   require @seats.all(seat => seat.guest != guest)
   claim identical(@game, old @game)
   claim if fails { identical(self, old self) }
-  claim succeeds == (old @game is none and old @seats.size < 4)
+  claim succeeds == (old @game is none and old @seats.size < 4 and old @door.is_open(now))
+  claim if succeeds { @door.history == (old @door).history + [now] }
   claim if succeeds {
     @seats.last() is some(seat) and seat.guest == guest and @seats == old @seats + [seat]
   }
 
   if @game is not none { fail Refusal.room_is_busy }
   giant = @free_giant() else fail Refusal.room_is_full
+  if not @door.is_open(now) { fail Refusal.too_many_joins }
+  @door.admit(now)
   @announce("{giant.title} joins.\n")
   @seats.push(Seat { guest, giant })
   @tell(guest, "You are {giant.title}, marked {giant.mark} on the map.\n")
