@@ -10,9 +10,9 @@ fn level_room(count: Int) -> Room {
   room
 }
 
-// Takes the room's messages, and returns the lines that one guest gets.
-fn Room.heard_by(edit self, guest: GuestId) -> List<Text> {
-  messages = @take_messages().filter(message => message.to == guest)
+// Returns the lines that the room has yet to send to this guest.
+fn Room.heard_by(self, guest: GuestId) -> List<Text> {
+  messages = @unsent.filter(message => message.to == guest)
   messages.flat_map(message => message.text.lines().map(line => copy line))
 }
 
@@ -28,4 +28,43 @@ test "a game that a departure ends shows its final score, and has no more storms
   room.leave(1)
   expect room.heard_by(0).filter(is_news)
     == ["Thrym leaves.", "Score: Surt 4, Thrym 0 (left)", "Game over: Surt wins!"]
+}
+
+type TurnEnding = pass | time_out | mover_leaves | another_leaves
+
+test "however a game ends, all who stayed get the final score once, and then the winner" {
+  (count, ending) = (each(2..5), each(TurnEnding.all))
+  turns_played = each(1, count, 12 * count - 2, 12 * count - 1)
+  var room = level_room(count)
+  room.play(0, :step(at("g8"), :north))
+  var turn = 1, storms = 0
+  while room.game is some(game) {
+    mover = Int(game.mover().giant)
+    another = room.seats.first_where(seat => seat.guest != mover)?.guest else panic("nobody")
+    round = game.round()
+    _ = room.take_messages()
+    match if turn < turns_played { TurnEnding.pass } else { ending } {
+      :pass => room.play(mover, :pass)
+      :time_out => room.pass_if_overdue(Clock.monotonic() + 1s, 1s)
+      :mover_leaves => room.leave(mover)
+      :another_leaves => room.leave(another)
+    }
+
+    turn += 1
+
+    // Only the twelfth storm can end a game, and it needs two players.
+    storms = if room.seats.size >= 2 { round } else { round - 1 }
+  }
+
+  totals = Giant.all[..count].map(giant => {
+    mark = if room.seats.any(seat => seat.giant == giant) { "" } else { " (left)" }
+    "{giant.title} {if giant is :surt { 4 * storms } else { 0 }}{mark}"
+  })
+
+  for seat in room.seats {
+    news = room.heard_by(seat.guest).filter(line => is_news(line) and not line.ends_with("leaves."))
+    expect news.size == if storms == 12 { 3 } else { 2 }
+    expect news[news.size - 2] == "Score: {totals.join(", ")}"
+    expect news[news.size - 1].starts_with("Game over")
+  }
 }

@@ -83,7 +83,7 @@ class Referee:
         self.round = 1
         self.opener = giants[0]  # who had the turn when this round began
         self.waiting = list(giants)  # who has yet to move in this round
-        self.reports = []  # the lines that the storms so far should have printed
+        self.reports = []  # the storms and scores that should have been printed so far
 
     def is_over(self):
         return self.round > ROUNDS or len(self.stayers) < 2
@@ -120,7 +120,9 @@ class Referee:
 
     def leave(self, giant):
         self.stayers.remove(giant)
-        if giant == self.mover() and not self.is_over():
+        if self.is_over():
+            self.report_scores()
+        elif giant == self.mover():
             self.end_turn()
         elif giant in self.waiting:
             self.waiting.remove(giant)
@@ -161,11 +163,15 @@ class Referee:
         for giant, gain in gains.items():
             self.scores[giant] += gain
         gained = ", ".join(f"{giant} +{gain}" for giant, gain in gains.items())
+        self.reports += [f"Storm {self.round} of {ROUNDS}: {gained}", *lines]
+        self.report_scores()
+
+    def report_scores(self):
         totals = ", ".join(
             f"{giant} {score}{' (left)' * (giant not in self.stayers)}"
             for giant, score in self.scores.items()
         )
-        self.reports += [f"Storm {self.round} of {ROUNDS}: {gained}", *lines, f"Score: {totals}"]
+        self.reports.append(f"Score: {totals}")
 
     def outcome(self):
         best = max(self.scores[giant] for giant in self.stayers)
