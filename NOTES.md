@@ -29,6 +29,7 @@
 - Anyone in a room may start its game, and nobody can join until it ends. The players then keep their seats, and can start another.
 - A room admits at most 10 joins in any 60 seconds, from all connections together, counting the one that made it. A join stops counting once it's over 60 seconds old. A refused join doesn't count, and nobody else hears of it. Every other refusal of a join comes first. A room that empties forgets its count.
 - A player who leaves is skipped and can't win, though their footprints stay and still score. When only one player is left, that player wins at once, and the unfinished round has no storm. Players who tie share the win.
+- However a game ends, those who stayed get the final `Score:` line once, with leavers marked, before `Game over:`.
 - Commands ignore case. A mistyped line, or one of over 256 bytes, gets a reply that begins `Sorry:`, and the connection stays open.
 - A connection is closed after an hour of silence outside a game, after a minute without reading, or when it falls 128 KiB behind. The hour runs from its last whole line or the end of its last game, whichever is later.
 - An unfinished line counts as silence, however long it is. In a game it never closes the connection, and the turn timer passes the turn as usual. Once finished, it's obeyed whole, as things then stand.

@@ -246,6 +246,8 @@ fn Room.move_on(edit self, take game: Game, rain: Rainfall?) {
   @announce("\n" + view.map(game, game.plain))
   if rain is some(rainfall) { @announce(view.rainfall(game, rainfall)) }
   if game.is_over() {
+    // A storm's report already ends with the score.
+    if rain is none { @announce("\n" + view.scores(game)) }
     @announce("\n" + view.outcome(game))
     @game = none
     return @announce_company()
