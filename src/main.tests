@@ -386,3 +386,21 @@ test "a room that empties forgets its joins" with scenarios {
     expect send("a", "join\nleave\n".repeat(9)).count("You are Thrym") == 9
   })
 }
+
+// Returns the step that a first-step hint suggests, with its line end.
+fn hint_in(text: Str) -> Text {
+  hint = text.cut_text("Your first step can land anywhere, as in: ").1 else panic("no hint")
+  hint.cut('\n').0 + "\n"
+}
+
+test "the first-step hint is g8 north, unless a foot is in the way" with scenarios {
+  surts_heel = each("c5", "g8")
+  with_server(() => {
+    for player in ["a", "b"] { _ = send(player, "join\n") }
+    expect hint_in(send("a", "start\n")) == "step g8 north\n"
+    _ = send("a", "step {surts_heel} north\n")
+    hint = hint_in(receive("b"))
+    expect send("b", hint).starts_with("Thrym stamps")
+    expect (hint == "step g8 north\n") == (surts_heel == "c5")
+  })
+}
