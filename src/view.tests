@@ -1,3 +1,5 @@
+import random
+import ./command
 import ./samples { at }
 
 // Surt has stepped once, and Thrym has passed.
@@ -50,4 +52,50 @@ test "a tie is shared" {
   game = Game([:surt, :ymir], Plain([0; grid.area]))
   expect outcome(game) == "Game over: Surt and Ymir share the win.\n"
   expect lakes(game.plain) == "There are no lakes.\n"
+}
+
+// Checks the hint of a mover who has yet to step, and returns its heel.
+fn check_hint(game: Game) -> Square {
+  hint = prompt(game).lines()[0].strip_prefix("Your first step can land anywhere, as in: ")
+    else panic("no hint")
+  order = command.parse(hint) else panic("the hint is blank")
+  :play(:step(heel, facing)) = order else panic("the hint isn't a step")
+  print = game.preview(heel, facing).footprints.last() else panic("no footprint")
+  for press in print.sole.presses {
+    expect 1 <= grid.column(press.square) <= 12 and 1 <= grid.row(press.square) <= 12
+  }
+
+  _ = game.preview(at("g8"), :north) catch _ { return heel }
+  expect hint == "step g8 north"
+  heel
+}
+
+test "after any first step, the next player's hint is legal and off the edge" {
+  facing = each(Facing.all)
+  fresh = Game([:surt, :thrym], Plain([0; grid.area]))
+  for heel in fresh.legal_heels(facing) {
+    var game = copy fresh
+    _ = game.step(heel, facing)
+    _ = check_hint(game)
+  }
+}
+
+test "a hint is legal and off the edge, however three rivals crowd it" (seed: u64) {
+  var rng = random.new(seed), game = Game(Giant.all, Plain([0; grid.area]))
+  var hinted = at("g8")
+  while game.round() <= 5 {
+    if game.mover().stance.planted is none { hinted = check_hint(game) }
+
+    // Surt never steps, and the others tread as near to the last hint as they can.
+    facing = Facing.all[rng.below(4)]
+    nearest = game.legal_heels(facing).min_by(heel => {
+      (grid.column(heel) - grid.column(hinted)).abs() + (grid.row(heel) - grid.row(hinted)).abs()
+    })
+
+    if game.mover().giant != :surt and nearest is some(heel) {
+      _ = game.step(heel, facing)
+    } else {
+      _ = game.end_turn()
+    }
+  }
 }
