@@ -20,6 +20,7 @@
 ## Other rules
 - Players get the giants Surt, Thrym, Wade and Ymir, whichever is the first that's free.
 - The first to have joined opens round 1. Each later round is opened by the next player who's still there, in joining order, after the last round's opener. A round's opener is whoever had the turn when it began, even if they then left without moving. The others follow in joining order, wrapping round, and a departure doesn't reorder the round under way. So with two players, each moves twice running, once on either side of a storm.
+- The first-step hint is `step g8 north` when that's legal. Otherwise it's the nearest legal step with the toes north and no part of the foot on an edge square.
 - The foot that's about to step is in the air, so the map doesn't show it, and it may land where it stood.
 - Each game's plain is 14 by 14, and level apart from four low swells at random places.
 - Where the edge cuts a rim short, its earth is dealt out over the rest of the rim in reading order.

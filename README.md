@@ -35,7 +35,7 @@ Rooms aren't private. Anyone can list those that are waiting, take a free seat a
 - **Bathers.** Each lake gets one group of every kind that it suits, and no other. A group takes just that lake's squares of its depth, and no square has two bathers. A lake is the best for a kind just when no lake has more room for them.
 - **Footprints** are never removed or given to another giant.
 - **Scores** start at 0, and only a storm changes one. It adds just the fares of the bathers in that giant's own footprints, doubled at a best lake, whoever shares the lake. The winners are the highest scorers who stayed.
-- **Legal steps.** The mover's step is accepted just when it keeps the rules of the stride, is wholly on the board and misses every standing foot. Feet alternate, beginning with the left. The steps worked out for `moves`, and the ground worked out for `try`, follow the same rules.
+- **Legal steps.** The mover's step is accepted just when it keeps the rules of the stride, is wholly on the board and misses every standing foot. Feet alternate, beginning with the left. The steps worked out for `moves`, and the ground worked out for `try`, follow the same rules. So does the step worked out for the first-step hint, which keeps off the edge, and is g8 north whenever that's legal. That there always is such a step, and how the hint is written, are only tested.
 - **Turns.** It's always the turn of a player who's still there. Everyone who stays has one turn in each round, and each round that's finished brings exactly one storm. Each round after the first is opened by the next player who's still there, in joining order, after the last opener, so nobody opens two running. The others follow in that order. A game ends after 12 rounds, or at once if only one player is left.
 - **A room** takes a step or a pass only from the player whose turn it is, never refuses their pass or legal step, and makes just that move in the game. A refused move or a `try` leaves the game as it was. The players in a game are just those who are seated, with one giant each, and one who leaves takes only their own giant out.
 - **Joins.** A room admits at most 10 joins in any 60 seconds. Within that limit, it refuses one only if it's full or in a game. A refused join leaves the room as it was.

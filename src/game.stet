@@ -167,6 +167,26 @@ pub fn Game.legal_heels(self, facing: Facing) -> List<Square> {
   heels
 }
 
+const g8: Square = 7 * grid.side + 6
+
+// Returns where a mover who has yet to step could put their heel, toes north, keeping off the edge.
+pub fn Game.suggested_heel(self) -> Square {
+  proved require @mover().stance.planted is none
+  claim @allows(result, :north)
+  claim every square: Square {
+    if grid.is_edge(square) { @next_foot(result, :north).sinking_at(square) == 0 }
+  }
+
+  claim if @allows(g8, :north) { result == g8 }
+
+  // There are 110 such places, and each of the others' six feet is in the way of 16 at most.
+  inland = @legal_heels(:north).filter(heel => {
+    1 <= grid.column(heel) < grid.side - 2 and 3 <= grid.row(heel) < grid.side - 1
+  })
+
+  inland.min_by(heel => grid.distance(heel, g8)) else panic("there's nowhere to step")
+}
+
 // Returns the plain as the mover's step would leave it.
 pub fn Game.preview(self, heel: Square, facing: Facing) -> Plain fails Misstep {
   claim succeeds == @allows(heel, facing)

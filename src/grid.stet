@@ -29,6 +29,11 @@ pub spec fn touches(a: Square, b: Square) -> Bool {
   (column(a) - column(b)).abs() + (row(a) - row(b)).abs() == 1
 }
 
+// Counts the moves along rows and columns from one square to the other.
+pub fn distance(a: Square, b: Square) -> Int {
+  (column(a) - column(b)).abs() + (row(a) - row(b)).abs()
+}
+
 pub fn neighbors(square: Square) -> List<Square> {
   claim every other: Square { result.has(other) == touches(square, other) }
 

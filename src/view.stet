@@ -134,7 +134,7 @@ pub fn prompt(game: Game) -> Text {
   standing = if stance.planted is some(sole) {
     "You stand with your {foot(sole.foot)}."
   } else {
-    "Your first step can land anywhere, as in: step g8 north"
+    "Your first step can land anywhere, as in: step {grid.name(game.suggested_heel())} north"
   }
 
   "{standing}\nYour turn, {stance.next_side().name} foot: step, try, moves or pass.\n"

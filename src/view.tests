@@ -88,10 +88,7 @@ test "a hint is legal and off the edge, however three rivals crowd it" (seed: u6
 
     // Surt never steps, and the others tread as near to the last hint as they can.
     facing = Facing.all[rng.below(4)]
-    nearest = game.legal_heels(facing).min_by(heel => {
-      (grid.column(heel) - grid.column(hinted)).abs() + (grid.row(heel) - grid.row(hinted)).abs()
-    })
-
+    nearest = game.legal_heels(facing).min_by(heel => grid.distance(heel, hinted))
     if game.mover().giant != :surt and nearest is some(heel) {
       _ = game.step(heel, facing)
     } else {
