@@ -1,8 +1,7 @@
 # Notes
 
 ## Open questions
-- **Whose is a square that two giants have trodden on?** The spec only says that a footprint still counts after a merge. Here it counts in full for both, so a footprint can be drained or buried, but never stolen.
-- **Should a game outlive a dropped connection or a restart?** The spec doesn't say. Here a player who drops out forfeits, and nothing is saved.
+None.
 
 ## Rules that must always hold
 1. Water stands exactly as high as the lowest escape route to the board's edge allows.
@@ -25,11 +24,13 @@
 - Each game's plain is 14 by 14, and level apart from four low swells at random places.
 - Where the edge cuts a rim short, its earth is dealt out over the rest of the rim in reading order.
 - A player may always pass, and then keeps the same foot for their next turn.
+- A square that several giants trod on counts in full for each, so a footprint can be drained or buried, but never stolen.
 - The map always shows the water that a storm would leave now, so no water is carried over between storms.
 - A lake is named after its first square in reading order. Water outside any footprint counts toward a lake's size, but its bathers score for nobody.
 - Anyone in a room may start its game, and nobody can join until it ends. The players then keep their seats, and can start another.
 - A room admits at most 10 joins in any 60 seconds, from all connections together, counting the one that made it. A join stops counting once it's over 60 seconds old. A refused join doesn't count, and nobody else hears of it. Every other refusal of a join comes first. A room that empties forgets its count.
 - A player who leaves is skipped and can't win, though their footprints stay and still score. When only one player is left, that player wins at once, and the unfinished round has no storm. Players who tie share the win.
+- A dropped connection forfeits, just as leaving does, and nothing outlives a restart.
 - However a game ends, those who stayed get the final `Score:` line once, with leavers marked, before `Game over:`.
 - Commands ignore case. A mistyped line, or one of over 256 bytes, gets a reply that begins `Sorry:`, and the connection stays open.
 - A connection is closed after an hour of silence outside a game, after a minute without reading, or when it falls 128 KiB behind. The hour runs from its last whole line or the end of its last game, whichever is later.
