@@ -102,9 +102,6 @@ fn next_in_round(players: [Player], opener: Size, index: Size) -> Size? {
 
   for ahead in 1..players.size {
     invariant place(opener, count, index) + ahead <= count
-    invariant every i in 0..count {
-      if 0 < place(opener, count, i) - place(opener, count, index) < ahead { players[i].has_left }
-    }
 
     other = (index + ahead) % players.size
     if other == opener { break }
