@@ -129,6 +129,18 @@ def send_too_much():
     player.quit()
 
 
+def flood_a_room():
+    host, stranger = Player(), Player()
+    host.ask("join flooded")
+    with ThreadPoolExecutor(1) as pool:  # Read while sending, since the replies fill any buffer.
+        pool.submit(stranger.send, "join flooded\nstart\nleave\n" * 4000 + "?")
+        replies = stranger.read_until("Sorry: that isn't a command")
+    assert sum(line.startswith("Sorry: too many have joined") for line in replies) == 4000 - 9
+    assert host.ask("").count("Thrym joins.") == 9
+    host.quit()
+    stranger.quit()
+
+
 def main():
     command = [os.environ["PROGRAM"], "--listen", f"127.0.0.1:{PORT}"]
     with subprocess.Popen(command, stdout=subprocess.PIPE, text=True) as server:
@@ -137,6 +149,7 @@ def main():
             with ThreadPoolExecutor(30) as pool:
                 list(pool.map(play_game, range(48), [False] * 30 + [True] * 18))
             send_too_much()
+            flood_a_room()
             server.terminate()
             assert server.wait(timeout=20) == 0
         finally:
