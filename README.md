@@ -45,7 +45,7 @@ Rooms aren't private. Anyone can list those that are waiting, take a free seat a
 
 They cover one room and its game, and calls that return. They don't rule out a panic, and they say nothing of the text that players type or see.
 
-The claims take a few things from the code, so these are only tested: the squares' rows, columns and edges, and each bather's fare and the room that they need.
+The claims take a few things from the code, so these are only tested: the squares' names, rows, columns and edges, and each bather's fare and the room that they need.
 
 ## What's only tested
 
