@@ -15,6 +15,9 @@ None.
 9. Each finished round brings exactly one storm, and only a storm changes a score.
 10. Nobody opens two rounds running.
 11. A refused join changes nothing, for me or for the room.
+12. A computer giant plays by just the rules that I do, and only on its own turn.
+13. A medium or hard giant never has a better move, by its own measure, than the one that it makes.
+14. A room is never too full for a person while a computer giant waits there, and no room or game outlives its last person.
 
 ## Other rules
 - Players get the giants Surt, Thrym, Wade and Ymir, whichever is the first that's free.
@@ -28,11 +31,19 @@ None.
 - The map always shows the water that a storm would leave now, so no water is carried over between storms.
 - A lake is named after its first square in reading order. Water outside any footprint counts toward a lake's size, but its bathers score for nobody.
 - Anyone in a room may start its game, and nobody can join until it ends. The players then keep their seats, and can start another.
-- A room admits at most 10 joins in any 60 seconds, from all connections together, counting the one that made it. A join stops counting once it's over 60 seconds old. A refused join doesn't count, and nobody else hears of it. Every other refusal of a join comes first. A room that empties forgets its count.
+- A room admits at most 10 joins in any 60 seconds, from all connections together, counting the one that made it and each `summon`. A join stops counting once it's over 60 seconds old. A refused join doesn't count, and nobody else hears of it. Every other refusal of a join comes first. A room that empties forgets its count.
 - A player who leaves is skipped and can't win, though their footprints stay and still score. When only one player is left, that player wins at once, and the unfinished round has no storm. Players who tie share the win.
 - A dropped connection forfeits, just as leaving does, and nothing outlives a restart.
 - However a game ends, those who stayed get the final `Score:` line once, with leavers marked, before `Game over:`.
 - Commands ignore case. A mistyped line, or one of over 256 bytes, gets a reply that begins `Sorry:`, and the connection stays open.
 - A connection is closed after an hour of silence outside a game, after a minute without reading, or when it falls 128 KiB behind. The hour runs from its last whole line or the end of its last game, whichever is later.
 - An unfinished line counts as silence, however long it is. In a game it never closes the connection, and the turn timer passes the turn as usual. Once finished, it's obeyed whole, as things then stand.
-- `rooms` lists the first 50 rooms that have a free seat and no game, even one that has had its 10 joins, and counts the rest.
+- `rooms` lists the first 50 rooms that have fewer than four people and no game, even one that has had its 10 joins, and counts the rest. A room with computer giants shows as `fen: 1 waiting, 3 computer`.
+- Between games, anyone seated may `summon` or `dismiss` a computer giant. It gets the first free name, comes last in joining order, and stays from game to game. Only its `joins.` line and the `Here:` line mark it, as in `Thrym (hard computer)`.
+- Whenever the `Here:` line shows someone alone, it's followed by `Type summon to play against the computer.`
+- A refused `summon` or `dismiss` changes nothing, and nobody else hears of it. The reasons come in this order: a badly formed command, no room, a game under way, and then no free seat and too many joins, or no such computer giant.
+- A person who joins a full room between games replaces the computer giant that was summoned last, and comes last in joining order. That counts as one join, and if it's refused the giant stays.
+- Easy takes any legal step, each as likely as any other. Medium takes the step that leaves it the most points per storm. Hard takes the one that leaves the greatest lead per storm over the best rival who's still there, which may be negative.
+- Among equal steps, medium and hard take the first that `moves` would list, and they pass only if standing still is strictly better than every step. Any level passes if it has no legal step.
+- A computer giant moves within a second, even with 50 rooms of three hard giants, and never runs out of time. If someone leaves while it's thinking, it chooses for the game as it then stands.
+- A game goes on while it has two players and one is a person. When the last person leaves or is disconnected, the room empties at once, with its computer giants and any game.
