@@ -1,4 +1,5 @@
 // The lines that players type.
+import ./computer { Level }
 import ./foot { Facing }
 import ./grid { Square }
 
@@ -8,6 +9,7 @@ pub const help = """
   rules              how to play
   join [ROOM]        sit down in a room, which is made if it's new
   rooms              list the rooms that are waiting for players
+  summon [LEVEL]     seat a computer giant: easy, medium or hard
   start              begin a game with the 2 to 4 players in your room
   step SQUARE WAY    put your heel on a square, toes n, e, s or w: step g8 north
   try SQUARE WAY     see what that step would do, without taking it
@@ -26,7 +28,15 @@ pub const help = """
 pub type RoomName = Text
   where 1 <= it.size <= 20 and it.bytes.all(byte => byte is 'a'..='z' | '0'..='9' | '-')
 
-pub type Command = help | rules | rooms | join(RoomName) | leave | quit | play(Action)
+pub type Command =
+  | help
+  | rules
+  | rooms
+  | join(RoomName)
+  | summon(Level)
+  | leave
+  | quit
+  | play(Action)
 
 // What a seated player can do.
 pub type Action =
@@ -44,6 +54,7 @@ pub table Mistake | reason: Str {
   unknown         | "that isn't a command. Type help for the list"
   bad_room_name   | "a room's name is up to 20 letters, digits or dashes"
   bad_step        | "name a square from a1 to n14 and a direction, as in: g8 north"
+  bad_level       | "summon easy, medium or hard"
 }
 
 // Ignores case and spacing. Returns none for a blank line.
@@ -57,6 +68,9 @@ pub fn parse(line: [u8]) -> Command? fails Mistake {
     ["join"] => :join("plain")
     ["join", name] => :join(RoomName.of(name) else fail Mistake.bad_room_name)
     ["join", ..] => fail Mistake.bad_room_name
+    ["summon"] => :summon(:medium)
+    ["summon", level] => :summon(Level.from_name(level) else fail Mistake.bad_level)
+    ["summon", ..] => fail Mistake.bad_level
     ["leave"] => :leave
     ["quit"] => :quit
     words => :play(parse_action(words))

@@ -4,6 +4,8 @@ expect parse("  JOIN\tFen-2 ") == :join("fen-2")
 expect parse("join") == :join("plain")
 expect parse("Step G8 north") == :play(:step(at("g8"), :north))
 expect parse("try n14 w") == :play(:preview(at("n14"), :west))
+expect parse("summon") == :summon(:medium)
+expect parse("Summon  HARD") == :summon(:hard)
 expect parse(" ") is none
 expect parse("dance") fails :unknown
 
@@ -18,6 +20,10 @@ test "no line makes the parser panic" (line: List<u8>) {
 test "a step needs one square and one direction" {
   line = each("step", "step g8", "step z8 n", "step g8 up", "step g8 ne", "try g8 n n")
   expect parse(line) fails :bad_step
+}
+
+test "a summons names one level at most" {
+  expect parse(each("summon giant", "summon h", "summon easy hard")) fails :bad_level
 }
 
 expect (help + rules).lines().all(line => line.size <= 80)

@@ -19,7 +19,7 @@ data Guest { outbox: Outbox = Outbox {}, room: RoomName? = none }
 
 pub shared port Shared = SharedState<Hall>
 
-// A room lasts only while someone sits in it, so the limit on connections bounds both tables.
+// A room lasts only while a person sits in it, so the limit on connections bounds both tables.
 pub type Hall {
   guests: Table<GuestId, Guest> = Table(),
   rooms: Table<RoomName, Room> = Table(),
@@ -90,6 +90,11 @@ pub fn Hall.obey(edit self, edit tx: Tx, guest: GuestId, order: Command) {
     :rules => @tell(edit tx, guest, command.rules)
     :rooms => @tell(edit tx, guest, @list_open_rooms())
     :join(name) => @join(edit tx, guest, name)
+    :summon(level) => {
+      name = @room_of(guest)
+      @rooms.at_to_edit(name).summon(level, Clock.monotonic())
+      @deliver(edit tx, name)
+    }
     :leave => @leave(edit tx, guest, @room_of(guest))
     :play(action) => {
       name = @room_of(guest)

@@ -13,6 +13,10 @@ fn send(connection: Str, text: Str) -> Text {
 
 fn receive(connection: Str) -> Text { send(connection, "") }
 
+fn alone(giant: Str) -> Text {
+  "Here: {giant}. Waiting for another player.\nType summon to play against the computer.\n"
+}
+
 test "a player is greeted, and can quit" with scenarios {
   with_server(() => {
     expect receive("a").starts_with("Welcome to Lakes in Giant Footprints.\n")
@@ -63,7 +67,7 @@ test "a room hears who comes and goes, and ends when it's empty" with scenarios 
     expect send("c", "rooms\n") == "bog: 1 waiting\nfen: 2 waiting\n"
 
     close("a")
-    expect receive("b") == "Surt leaves.\nHere: Thrym. Waiting for another player.\n"
+    expect receive("b") == "Surt leaves.\n" + alone("Thrym")
     expect send("b", "leave\nrooms\n") == "You leave the room.\nbog: 1 waiting\n"
   })
 }
@@ -181,7 +185,7 @@ test "a player who waited over an hour for a rival keeps their seat after the ga
     start_game(["a", "b"])
     wait(61m)
     _ = send("a", "leave\n")
-    expect receive("b").ends_with("Thrym wins!\nHere: Thrym. Waiting for another player.\n")
+    expect receive("b").ends_with("Thrym wins!\n" + alone("Thrym"))
   })
 }
 
@@ -402,5 +406,54 @@ test "the first-step hint is g8 north, unless a foot is in the way" with scenari
     hint = hint_in(receive("b"))
     expect send("b", hint).starts_with("Thrym stamps")
     expect (hint == "step g8 north\n") == (surts_heel == "c5")
+  })
+}
+
+test "a summoned giant sits down as a person would, and everyone hears" with scenarios {
+  with_server(() => {
+    expect send("a", "join fen\n").ends_with(alone("Surt"))
+    expect send("a", "SUMMON\n")
+      == "Thrym (medium computer) joins.\nHere: Surt, Thrym (medium computer). Type start to play.\n"
+    _ = send("b", "join fen\n")
+    _ = send("a", "leave\n")
+    _ = send("c", "join fen\n")
+    _ = receive("b")
+    for seen in [send("b", "summon hard\n"), receive("c")] {
+      expect seen.lines() == [
+        "Ymir (hard computer) joins.",
+        "Here: Thrym (medium computer), Wade, Surt, Ymir (hard computer). Type start to play.",
+      ]
+    }
+
+    expect send("b", "summon\n") == "Sorry: every seat is taken.\n"
+    expect receive("c") == ""
+  })
+}
+
+test "a summons is refused for the first reason that applies" with scenarios {
+  with_server(() => {
+    _ = receive("a")
+    expect send("a", "summon giant\nsummon\n")
+      == "Sorry: summon easy, medium or hard.\nSorry: you aren't in a room. Type join.\n"
+    start_game(["a", "b", "c", "d"][..each(2, 4)])
+    expect send("a", "summon\n") == "Sorry: the game has already started.\n"
+    expect receive("b") == ""
+  })
+}
+
+test "a game with computer giants goes on until its last person has gone" with scenarios {
+  with_server(() => {
+    for player in ["a", "b"] { _ = send(player, "join fen\n") }
+    _ = send("a", "summon easy\nsummon hard\nstart\n")
+    _ = send("b", "leave\n")
+    expect send("a", "score\n").lines() == [
+      "Thrym leaves.",
+      "Score: Surt 0, Thrym 0 (left), Wade 0, Ymir 0",
+      "Round 1 of 12: Surt to step.",
+    ]
+
+    close("a")
+    expect send("b", "rooms\n").starts_with("No room is waiting")
+    expect send("c", "join fen\n").ends_with(alone("Surt"))
   })
 }

@@ -1,5 +1,6 @@
 // One room: who sits in it, the game that they play, and what each of them is told.
 import ./command { Action }
+import ./computer { Level }
 import ./door { Door }
 import ./foot { Facing, Foot }
 import ./game { Game, Rainfall }
@@ -20,6 +21,7 @@ pub table Refusal | reason: Str {
   already_seated  | "you're already in a room. Type leave first"
   room_is_full    | "that room is full. Join another, as in: join fen"
   room_is_busy    | "that room is in the middle of a game. Join another, as in: join fen"
+  no_free_seat    | "every seat is taken"
   too_many_joins  | "too many have joined that room just now. Try again in a minute"
   too_few_players | "a game needs at least two players"
   already_started | "the game has already started"
@@ -27,7 +29,20 @@ pub table Refusal | reason: Str {
   not_your_turn   | "it isn't your turn"
 }
 
-data Seat { guest: GuestId, giant: Giant }
+type Occupant = person(GuestId) | computer(Level)
+
+data Seat { occupant: Occupant, giant: Giant }
+
+fn Seat.is_person(self) -> Bool { @occupant is :person(_) }
+
+fn Seat.belongs_to(self, guest: GuestId) -> Bool { @occupant == :person(guest) }
+
+fn Seat.label(self) -> Text {
+  match @occupant {
+    :person(_) => @giant.title
+    :computer(level) => "{@giant.title} ({level.name} computer)"
+  }
+}
 
 // `game` is dropped as soon as it's over.
 pub type Room {
@@ -38,7 +53,15 @@ pub type Room {
   unsent: List<Message> = [],
 }
   // Nobody has two giants, and no giant has two players.
-  claim @seats.all_distinct(seat => seat.guest) and @seats.all_distinct(seat => seat.giant)
+  claim @seats.all_distinct(seat => seat.giant)
+  claim every j in 0..@seats.size {
+    every i in 0..j {
+      not @seats[i].is_person() or @seats[i].occupant != @seats[j].occupant
+    }
+  }
+
+  // No computer giant, and no game, outlives the room's last person.
+  claim (any seat in @seats { seat.is_person() }) or (@seats.is_empty() and @game is none)
 
   // The giants who are still in the game are just those who have a seat.
   claim if @game is some(game) { not game.is_over() and are_players(@seats, game) }
@@ -58,6 +81,10 @@ pub type Room {
 
 spec fn is_same_turn(a: Game, b: Game) -> Bool {
   a.round() == b.round() and a.mover().giant == b.mover().giant
+}
+
+spec fn is_turn_of(occupant: Occupant, seats: [Seat], game: Game) -> Bool {
+  seats.has(Seat { occupant, giant: game.mover().giant })
 }
 
 spec fn are_players(seats: [Seat], game: Game) -> Bool {
@@ -82,33 +109,54 @@ pub fn Room.take_messages(edit self) -> List<Message> {
 }
 
 pub fn Room.join(edit self, guest: GuestId, now: MonotonicTime) fails Refusal {
-  require @seats.all(seat => seat.guest != guest)
+  require @seats.all(seat => not seat.belongs_to(guest))
   claim identical(@game, old @game)
   claim if fails { identical(self, old self) }
   claim succeeds == (old @game is none and old @seats.size < 4 and old @door.is_open(now))
   claim if succeeds { @door.history == (old @door).history + [now] }
   claim if succeeds {
-    @seats.last() is some(seat) and seat.guest == guest and @seats == old @seats + [seat]
+    @seats.last() is some(seat) and seat.belongs_to(guest) and @seats == old @seats + [seat]
   }
 
   if @game is not none { fail Refusal.room_is_busy }
   giant = @free_giant() else fail Refusal.room_is_full
   if not @door.is_open(now) { fail Refusal.too_many_joins }
   @door.admit(now)
-  @announce("{giant.title} joins.\n")
-  @seats.push(Seat { guest, giant })
+  @seat(Seat { occupant: :person(guest), giant })
   @tell(guest, "You are {giant.title}, marked {giant.mark} on the map.\n")
   @announce_company()
 }
 
+pub fn Room.summon(edit self, level: Level, now: MonotonicTime) fails Refusal {
+  require not @seats.is_empty()
+  claim identical(@game, old @game)
+  claim if fails { identical(self, old self) }
+  claim succeeds == (old @game is none and old @seats.size < 4 and old @door.is_open(now))
+  claim if succeeds { @door.history == (old @door).history + [now] }
+  claim if succeeds {
+    @seats.last() is some(seat)
+      and seat.occupant == :computer(level)
+      and @seats == old @seats + [seat]
+  }
+
+  if @game is not none { fail Refusal.already_started }
+  giant = @free_giant() else fail Refusal.no_free_seat
+  if not @door.is_open(now) { fail Refusal.too_many_joins }
+  @door.admit(now)
+  @seat(Seat { occupant: :computer(level), giant })
+  @announce_company()
+}
+
 pub fn Room.leave(edit self, guest: GuestId) {
-  claim @seats == (old @seats).filter(seat => seat.guest != guest)
+  spec is_last = every seat in old @seats { seat.belongs_to(guest) or not seat.is_person() }
+  claim if is_last { @seats.is_empty() and @game is none }
+  claim is_last or @seats == (old @seats).filter(seat => not seat.belongs_to(guest))
   claim if old @game is none { @game is none }
 
   // The game loses this guest's giant. If it wasn't their turn, the mover gets no more time.
-  claim if old @game is some(was) {
+  claim if not is_last and old @game is some(was) {
     every seat in old @seats {
-      if seat.guest == guest {
+      if seat.belongs_to(guest) {
         @has_reached(after_leaving(was, seat.giant))
           and (seat.giant == was.mover().giant or @turn_began == old @turn_began)
       }
@@ -118,7 +166,8 @@ pub fn Room.leave(edit self, guest: GuestId) {
   giant = @giant_of(guest)
   under_way = @game.take()
   @tell(guest, "You leave the room.\n")
-  @seats.retain(seat => seat.guest != guest)
+  if @seats.all(seat => seat.belongs_to(guest) or not seat.is_person()) { return @seats.clear() }
+  @seats.retain(seat => not seat.belongs_to(guest))
   @announce("{giant.title} leaves.\n")
 
   var game = under_way else return @announce_company()
@@ -130,7 +179,7 @@ pub fn Room.leave(edit self, guest: GuestId) {
 pub fn Room.play(edit self, guest: GuestId, action: Action) fails Refusal | Misstep {
   // Nobody moves out of turn, or moves someone else's giant.
   claim if succeeds and action is :step(_, _) | :pass {
-    old @game is some(game) and (old @seats).has(Seat { guest, giant: game.mover().giant })
+    old @game is some(game) and is_turn_of(:person(guest), old @seats, game)
   }
 
   // A refusal changes nothing, and nor does looking or trying.
@@ -138,7 +187,7 @@ pub fn Room.play(edit self, guest: GuestId, action: Action) fails Refusal | Miss
   claim if action is not :start | :step(_, _) | :pass { identical(@game, old @game) }
 
   // The mover can always pass, and can take any step that the game allows.
-  claim if old @game is some(was) and (old @seats).has(Seat { guest, giant: was.mover().giant }) {
+  claim if old @game is some(was) and is_turn_of(:person(guest), old @seats, was) {
     match action {
       :pass => succeeds
       :step(heel, facing) | :preview(heel, facing) => succeeds == was.allows(heel, facing)
@@ -257,8 +306,13 @@ fn Room.move_on(edit self, take game: Game, rain: Rainfall?) {
   @announce("\n" + view.whose_turn(game))
   mover =
     @seats.first_where(seat => seat.giant == game.mover().giant) else panic("the mover has left")
-  @tell(mover.guest, view.prompt(game))
+  if mover.occupant is :person(guest) { @tell(guest, view.prompt(game)) }
   @game = game
+}
+
+fn Room.seat(edit self, seat: Seat) {
+  @announce("{seat.label()} joins.\n")
+  @seats.push(seat)
 }
 
 fn Room.free_giant(self) -> Giant? {
@@ -266,18 +320,25 @@ fn Room.free_giant(self) -> Giant? {
 }
 
 fn Room.giant_of(self, guest: GuestId) -> Giant {
-  @seats.first_where(seat => seat.guest == guest)?.giant else panic("the guest has no seat here")
+  @seats.first_where(seat => seat.belongs_to(guest))?.giant else panic("the guest has no seat here")
 }
 
 fn Room.tell(edit self, guest: GuestId, text: Str) { @unsent.push(Message { to: guest, text }) }
 
 fn Room.announce(edit self, text: Str) {
-  for seat in @seats { @unsent.push(Message { to: seat.guest, text }) }
+  for seat in @seats {
+    if seat.occupant is :person(guest) { @unsent.push(Message { to: guest, text }) }
+  }
 }
 
 fn Room.announce_company(edit self) {
-  advice = if @seats.size < 2 { "Waiting for another player." } else { "Type start to play." }
-  @announce("Here: {@seats.map(seat => seat.giant.title).join(", ")}. {advice}\n")
+  advice = if @seats.size < 2 {
+    "Waiting for another player.\nType summon to play against the computer."
+  } else {
+    "Type start to play."
+  }
+
+  @announce("Here: {@seats.map(seat => seat.label()).join(", ")}. {advice}\n")
 }
 
 // The room holds this game, or has dropped it because it's over.

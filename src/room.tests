@@ -40,7 +40,8 @@ test "however a game ends, all who stayed get the final score once, and then the
   var turn = 1, storms = 0
   while room.game is some(game) {
     mover = Int(game.mover().giant)
-    another = room.seats.first_where(seat => seat.guest != mover)?.guest else panic("nobody")
+    another =
+      Int(room.seats.first_where(seat => not seat.belongs_to(mover))?.giant else panic("nobody"))
     round = game.round()
     _ = room.take_messages()
     match if turn < turns_played { TurnEnding.pass } else { ending } {
@@ -62,7 +63,8 @@ test "however a game ends, all who stayed get the final score once, and then the
   })
 
   for seat in room.seats {
-    news = room.heard_by(seat.guest).filter(line => is_news(line) and not line.ends_with("leaves."))
+    news =
+      room.heard_by(Int(seat.giant)).filter(line => is_news(line) and not line.ends_with("leaves."))
     expect news.size == if storms == 12 { 3 } else { 2 }
     expect news[news.size - 2] == "Score: {totals.join(", ")}"
     expect news[news.size - 1].starts_with("Game over")
