@@ -1,6 +1,7 @@
 // The lines that players type.
 import ./computer { Level }
 import ./foot { Facing }
+import ./giant { Giant }
 import ./grid { Square }
 
 pub const rules: Str = embed "rules.txt"
@@ -10,6 +11,7 @@ pub const help = """
   join [ROOM]        sit down in a room, which is made if it's new
   rooms              list the rooms that are waiting for players
   summon [LEVEL]     seat a computer giant: easy, medium or hard
+  dismiss GIANT      send a computer giant away: dismiss Thrym
   start              begin a game with the 2 to 4 players in your room
   step SQUARE WAY    put your heel on a square, toes n, e, s or w: step g8 north
   try SQUARE WAY     see what that step would do, without taking it
@@ -34,6 +36,7 @@ pub type Command =
   | rooms
   | join(RoomName)
   | summon(Level)
+  | dismiss(Giant)
   | leave
   | quit
   | play(Action)
@@ -55,6 +58,7 @@ pub table Mistake | reason: Str {
   bad_room_name   | "a room's name is up to 20 letters, digits or dashes"
   bad_step        | "name a square from a1 to n14 and a direction, as in: g8 north"
   bad_level       | "summon easy, medium or hard"
+  bad_giant       | "name a giant, as in: dismiss Thrym"
 }
 
 // Ignores case and spacing. Returns none for a blank line.
@@ -71,6 +75,8 @@ pub fn parse(line: [u8]) -> Command? fails Mistake {
     ["summon"] => :summon(:medium)
     ["summon", level] => :summon(Level.from_name(level) else fail Mistake.bad_level)
     ["summon", ..] => fail Mistake.bad_level
+    ["dismiss", name] => :dismiss(Giant.from_name(name) else fail Mistake.bad_giant)
+    ["dismiss", ..] => fail Mistake.bad_giant
     ["leave"] => :leave
     ["quit"] => :quit
     words => :play(parse_action(words))

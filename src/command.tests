@@ -6,6 +6,7 @@ expect parse("Step G8 north") == :play(:step(at("g8"), :north))
 expect parse("try n14 w") == :play(:preview(at("n14"), :west))
 expect parse("summon") == :summon(:medium)
 expect parse("Summon  HARD") == :summon(:hard)
+expect parse("dismiss Ymir") == :dismiss(:ymir)
 expect parse(" ") is none
 expect parse("dance") fails :unknown
 
@@ -24,6 +25,10 @@ test "a step needs one square and one direction" {
 
 test "a summons names one level at most" {
   expect parse(each("summon giant", "summon h", "summon easy hard")) fails :bad_level
+}
+
+test "a dismissal names one giant" {
+  expect parse(each("dismiss", "dismiss bob", "dismiss t", "dismiss surt ymir")) fails :bad_giant
 }
 
 expect (help + rules).lines().all(line => line.size <= 80)

@@ -61,7 +61,7 @@ pub fn Hall.admit(edit self) -> GuestId {
   @last_guest
 }
 
-pub fn Hall.dismiss(edit self, edit tx: Tx, guest: GuestId) {
+pub fn Hall.see_off(edit self, edit tx: Tx, guest: GuestId) {
   if @guests.at(guest).room is some(name) { @leave(edit tx, guest, name) }
   @guests.remove(guest)
 }
@@ -93,6 +93,11 @@ pub fn Hall.obey(edit self, edit tx: Tx, guest: GuestId, order: Command) {
     :summon(level) => {
       name = @room_of(guest)
       @rooms.at_to_edit(name).summon(level, Clock.monotonic())
+      @deliver(edit tx, name)
+    }
+    :dismiss(giant) => {
+      name = @room_of(guest)
+      @rooms.at_to_edit(name).dismiss(giant)
       @deliver(edit tx, name)
     }
     :leave => @leave(edit tx, guest, @room_of(guest))

@@ -16,7 +16,7 @@ test "a long list of rooms is cut short, and guests leave nothing behind" {
   }
 
   expect hall.list_open_rooms().lines()[50..] == ["and 3 more"]
-  for guest in hall.guests.keys() { hall.dismiss(edit tx, guest) }
+  for guest in hall.guests.keys() { hall.see_off(edit tx, guest) }
   expect hall.rooms.is_empty() and hall.guests.is_empty()
 }
 

@@ -457,3 +457,37 @@ test "a game with computer giants goes on until its last person has gone" with s
     expect send("c", "join fen\n").ends_with(alone("Surt"))
   })
 }
+
+test "a dismissed giant leaves as a person would" with scenarios {
+  with_server(() => {
+    _ = send("a", "join fen\nsummon\n")
+    expect send("a", "dismiss thrym\n") == "Thrym leaves.\n" + alone("Surt")
+    expect send("a", "start\n") == "Sorry: a game needs at least two players.\n"
+
+    // It needn't be the summoner who dismisses it.
+    _ = send("a", "summon\nsummon easy\n")
+    _ = send("b", "join fen\n")
+    _ = receive("a")
+    for seen in [send("b", "dismiss Thrym\n"), receive("a")] {
+      expect seen == "Thrym leaves.\nHere: Surt, Wade (easy computer), Ymir. Type start to play.\n"
+    }
+  })
+}
+
+test "a dismissal is refused for the first reason that applies" with scenarios {
+  with_server(() => {
+    _ = receive("a")
+    expect send("a", "dismiss bob\ndismiss Thrym\n").lines()
+      == ["Sorry: name a giant, as in: dismiss Thrym.", "Sorry: you aren't in a room. Type join."]
+
+    for player in ["b", "a"] { _ = send(player, "join\n") }
+    _ = receive("b")
+    expect send("b", "dismiss Thrym\ndismiss Ymir\ndismiss Surt\n")
+      == "Sorry: that isn't a computer giant in this room.\n".repeat(3)
+    expect receive("a") == ""
+
+    _ = send("b", "summon\nstart\n")
+    expect send("b", "dismiss Thrym\ndismiss Wade\n")
+      == "Sorry: the game has already started.\n".repeat(2)
+  })
+}

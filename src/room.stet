@@ -25,6 +25,7 @@ pub table Refusal | reason: Str {
   too_many_joins  | "too many have joined that room just now. Try again in a minute"
   too_few_players | "a game needs at least two players"
   already_started | "the game has already started"
+  not_a_computer  | "that isn't a computer giant in this room"
   no_game         | "there's no game yet. Type start when everyone is here"
   not_your_turn   | "it isn't your turn"
 }
@@ -147,6 +148,20 @@ pub fn Room.summon(edit self, level: Level, now: MonotonicTime) fails Refusal {
   @announce_company()
 }
 
+pub fn Room.dismiss(edit self, giant: Giant) fails Refusal {
+  claim identical(@game, old @game)
+  claim if fails { identical(self, old self) }
+  claim succeeds
+    == (old @game is none
+      and any seat in old @seats { seat.giant == giant and not seat.is_person() })
+  claim if succeeds { @seats == (old @seats).filter(seat => seat.giant != giant) }
+
+  if @game is not none { fail Refusal.already_started }
+  if @seats.all(seat => seat.giant != giant or seat.is_person()) { fail Refusal.not_a_computer }
+  @unseat(giant)
+  @announce_company()
+}
+
 pub fn Room.leave(edit self, guest: GuestId) {
   spec is_last = every seat in old @seats { seat.belongs_to(guest) or not seat.is_person() }
   claim if is_last { @seats.is_empty() and @game is none }
@@ -167,8 +182,7 @@ pub fn Room.leave(edit self, guest: GuestId) {
   under_way = @game.take()
   @tell(guest, "You leave the room.\n")
   if @seats.all(seat => seat.belongs_to(guest) or not seat.is_person()) { return @seats.clear() }
-  @seats.retain(seat => not seat.belongs_to(guest))
-  @announce("{giant.title} leaves.\n")
+  @unseat(giant)
 
   var game = under_way else return @announce_company()
   was_mover = game.mover().giant == giant
@@ -313,6 +327,11 @@ fn Room.move_on(edit self, take game: Game, rain: Rainfall?) {
 fn Room.seat(edit self, seat: Seat) {
   @announce("{seat.label()} joins.\n")
   @seats.push(seat)
+}
+
+fn Room.unseat(edit self, giant: Giant) {
+  @seats.retain(seat => seat.giant != giant)
+  @announce("{giant.title} leaves.\n")
 }
 
 fn Room.free_giant(self) -> Giant? {

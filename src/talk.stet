@@ -26,10 +26,10 @@ pub const options: listener.Options = listener.Options {
 }
 
 // However a connection ends, its Visit is dropped, and that gives up its seat.
-unique type Visit { guest: GuestId } cleanup dismiss(guest)
+unique type Visit { guest: GuestId } cleanup see_off(guest)
 
-fn dismiss(guest: GuestId) {
-  shared_state.change(Shared, (state, tx) => state.dismiss(edit tx, guest))
+fn see_off(guest: GuestId) {
+  shared_state.change(Shared, (state, tx) => state.see_off(edit tx, guest))
 }
 
 // It began with a guest's last whole line, or the end of their last game if that was later.
