@@ -148,7 +148,8 @@ fn Hall.list_open_rooms(self) -> Text {
 
   var out = ""
   for name in names.first_items(max_rooms_listed) {
-    out.add("{name}: {@rooms.at(name).head_count()} waiting\n")
+    (people, computers) = (@rooms.at(name).head_count(), @rooms.at(name).computer_count())
+    out.add("{name}: {people} waiting{if computers > 0 { ", {computers} computer" } else { "" }}\n")
   }
 
   if names.size > max_rooms_listed { out.add("and {names.size - max_rooms_listed} more\n") }

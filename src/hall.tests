@@ -1,3 +1,6 @@
+import ./computer { Level }
+import ./giant { Giant }
+
 test "a guest who doesn't read is cut off, and their outbox stops growing" {
   var hall = Hall {}, tx = Tx.for_test()
   guest = hall.admit()
@@ -79,5 +82,89 @@ test "whatever strangers do, ten join in a minute, and a host hears little" (bur
     }
 
     expect heard.filter(((time, _)) => now - time <= 60s).sum(((_, size)) => size) < 40_000
+  }
+}
+
+type Caller = Int where 0 <= it < 5
+type Errand = join | leave | summon(Level) | dismiss(Giant) | pause
+
+// One seat of the model. `level` is none for a person, and `guest` is none for a computer giant.
+data Sitter { giant: Giant, guest: GuestId?, level: Level? }
+
+fn Sitter.label(self) -> Text {
+  @giant.title + if @level is some(level) { " ({level.name} computer)" } else { "" }
+}
+
+// A room between games, as the rules put it.
+data Lobby { sitters: List<Sitter> = [], joins: List<MonotonicTime> = [] }
+
+fn Lobby.sit(edit self, guest: GuestId?, level: Level?) -> Str {
+  now = Clock.monotonic()
+  if @joins.count(time => now - time <= 60s) >= 10 { return "too_many_joins" }
+  @joins.push(now)
+  if @sitters.size == 4 {
+    @sitters.remove(@sitters.find_last_where(one => one.level is not none) else panic("it's full"))
+  }
+
+  free = Giant.all.filter(giant => @sitters.all(one => one.giant != giant))
+  @sitters.push(Sitter { giant: free[0], guest, level })
+  ""
+}
+
+fn Lobby.people(self) -> Int { @sitters.count(one => one.level is none) }
+
+// Returns why the order is refused, or "" if it isn't.
+fn Lobby.obey(edit self, guest: GuestId, order: Command) -> Text {
+  is_seated = @sitters.any(one => one.guest == guest)
+  if order is :join(_) {
+    if is_seated { return "already_seated" }
+    return if @people() == 4 { "room_is_full" } else { @sit(guest, none) }
+  }
+
+  if not is_seated { return "not_seated" }
+  match order {
+    :summon(level) => return if @sitters.size == 4 { "no_free_seat" } else { @sit(none, level) }
+    :dismiss(giant) => {
+      at = @sitters.find_where(one => one.giant == giant and one.level is not none)
+      @sitters.remove(at else return "not_a_computer")
+    }
+    else => @sitters.retain(one => one.guest != guest)
+  }
+
+  if @people() == 0 { self = Lobby {} }
+  ""
+}
+
+test "people and computer giants come and go as in a plain list" (errands: List<(Caller, Errand)>) {
+  var hall = Hall {}, model = Lobby {}
+  guests = List.filled_by(5, _ => hall.admit())
+
+  // Going round three times fills the room, and uses up its joins.
+  for (index, errand) in errands + errands + errands {
+    order: Command = match errand {
+      :join => :join("fen")
+      :leave => :leave
+      :summon(level) => :summon(level)
+      :dismiss(giant) => :dismiss(giant)
+      :pause => {
+        _ = tasks.sleep(20s)
+        continue
+      }
+    }
+
+    refusal = hall.try_order(guests[index], order)
+    expect refusal == model.obey(guests[index], order)
+    for guest in guests {
+      heard = hall.take_outbox(guest).text
+      if refusal != "" {
+        expect heard == ""
+      } else if model.sitters.any(one => one.guest == guest) {
+        expect heard.contains("Here: {model.sitters.map(one => one.label()).join(", ")}. ")
+      }
+    }
+
+    expect hall.rooms.is_empty() == (model.people() == 0)
+    expect hall.list_open_rooms().starts_with("fen: {model.people()} waiting")
+      == (0 < model.people() < 4)
   }
 }

@@ -491,3 +491,46 @@ test "a dismissal is refused for the first reason that applies" with scenarios {
       == "Sorry: the game has already started.\n".repeat(2)
   })
 }
+
+test "a person who joins a full room replaces the computer giant summoned last" with scenarios {
+  with_server(() => {
+    _ = send("a", "join fen\nsummon easy\nsummon medium\nsummon hard\n")
+    expect send("a", "rooms\n") == "fen: 1 waiting, 3 computer\n"
+    _ = receive("b")
+    here = "Here: Surt, Thrym (easy computer), Wade (medium computer), Ymir. Type start to play.\n"
+    expect send("b", "join fen\n") == "You are Ymir, marked y on the map.\n" + here
+    expect receive("a") == "Ymir leaves.\nYmir joins.\n" + here
+    expect send("a", "rooms\n") == "fen: 2 waiting, 2 computer\n"
+
+    _ = send("c", "join fen\n")
+    expect receive("a").lines() == [
+      "Wade leaves.",
+      "Wade joins.",
+      "Here: Surt, Thrym (easy computer), Ymir, Wade. Type start to play.",
+    ]
+  })
+}
+
+test "a summons counts as a join, and a refused join replaces nobody" with scenarios {
+  with_server(() => {
+    _ = send("a", "join fen\n" + "summon\n".repeat(3) + "dismiss Ymir\nsummon\n".repeat(6))
+    expect send("a", "summon\n") == "Sorry: every seat is taken.\n"
+    _ = receive("b")
+    expect send("b", "join fen\n") == too_many_joins
+    expect receive("a") == ""
+    expect send("a", "dismiss Ymir\n").starts_with("Ymir leaves.\n")
+    expect send("a", "summon\n") == too_many_joins
+  })
+}
+
+test "when people race a summons for the last seats, the people get them" with scenarios {
+  with_server(() => {
+    _ = send("a", "join\nsummon\nsummon\n")
+    orders = [("a", "summon\n"), ("b", "join\n"), ("c", "join\n"), ("d", "join\n")]
+    _ = simulate(only: [], () => tasks.map(orders, order => send(order.0, order.1)))
+    expect send("e", "join\n").contains("Sorry: that room is full")
+    _ = receive("a")
+    _ = send("b", "leave\n")
+    expect send("a", "rooms\n").ends_with("plain: 3 waiting\n")
+  })
+}

@@ -70,7 +70,8 @@ pub type Room {
   // Nobody gets a seat without being counted at the door, and the door forgets nobody.
   claim every pub method {
     (old @door).history.is_prefix_of(@door.history)
-      and @door.history.size - (old @door).history.size == max(@seats.size - (old @seats).size, 0)
+      and @door.history.size - (old @door).history.size == Int(has_newcomer(old @seats, @seats))
+      and every i in 0..@seats.size - 1 { (old @seats).has(@seats[i]) }
   }
 
   // Each new turn has the whole of its time.
@@ -82,6 +83,10 @@ pub type Room {
 
 spec fn is_same_turn(a: Game, b: Game) -> Bool {
   a.round() == b.round() and a.mover().giant == b.mover().giant
+}
+
+spec fn has_newcomer(before: [Seat], after: [Seat]) -> Bool {
+  after.last() is some(seat) and not before.has(seat)
 }
 
 spec fn is_turn_of(occupant: Occupant, seats: [Seat], game: Game) -> Bool {
@@ -97,9 +102,16 @@ spec fn are_players(seats: [Seat], game: Game) -> Bool {
 
 pub fn Room.new() -> Room { Room {} }
 
-pub fn Room.head_count(self) -> Int { @seats.size }
+// Counts just the people.
+pub fn Room.head_count(self) -> Int {
+  claim (result == 0) == @seats.is_empty()
 
-pub fn Room.is_open(self) -> Bool { @game is none and @free_giant() is not none }
+  @seats.count(seat => seat.is_person())
+}
+
+pub fn Room.computer_count(self) -> Int { @seats.count(seat => not seat.is_person()) }
+
+pub fn Room.is_open(self) -> Bool { @game is none and @head_count() < Giant.all.size }
 
 pub fn Room.is_playing(self) -> Bool { @game is not none }
 
@@ -113,16 +125,30 @@ pub fn Room.join(edit self, guest: GuestId, now: MonotonicTime) fails Refusal {
   require @seats.all(seat => not seat.belongs_to(guest))
   claim identical(@game, old @game)
   claim if fails { identical(self, old self) }
-  claim succeeds == (old @game is none and old @seats.size < 4 and old @door.is_open(now))
+
+  // A room is never too full for a person while a computer giant waits there.
+  spec has_space = old @seats.size < 4 or any seat in old @seats { not seat.is_person() }
+  claim succeeds == (old @game is none and has_space and old @door.is_open(now))
   claim if succeeds { @door.history == (old @door).history + [now] }
+
+  // Nobody loses a seat, except that a full room loses its latest computer giant.
   claim if succeeds {
-    @seats.last() is some(seat) and seat.belongs_to(guest) and @seats == old @seats + [seat]
+    @seats.last() is some(seat)
+      and seat.belongs_to(guest)
+      and if old @seats.size < 4 {
+        @seats == old @seats + [seat]
+      } else {
+        (old @seats).last_where(one => not one.is_person()) is some(latest)
+          and @seats == (old @seats).filter(one => one.giant != latest.giant) + [seat]
+      }
   }
 
   if @game is not none { fail Refusal.room_is_busy }
-  giant = @free_giant() else fail Refusal.room_is_full
+  free = @free_giant()
+  giant = free else @latest_computer() else fail Refusal.room_is_full
   if not @door.is_open(now) { fail Refusal.too_many_joins }
   @door.admit(now)
+  if free is none { @unseat(giant) }
   @seat(Seat { occupant: :person(guest), giant })
   @tell(guest, "You are {giant.title}, marked {giant.mark} on the map.\n")
   @announce_company()
@@ -337,6 +363,8 @@ fn Room.unseat(edit self, giant: Giant) {
 fn Room.free_giant(self) -> Giant? {
   Giant.all.first_where(giant => @seats.all(seat => seat.giant != giant))
 }
+
+fn Room.latest_computer(self) -> Giant? { @seats.last_where(seat => not seat.is_person())?.giant }
 
 fn Room.giant_of(self, guest: GuestId) -> Giant {
   @seats.first_where(seat => seat.belongs_to(guest))?.giant else panic("the guest has no seat here")
