@@ -10,8 +10,18 @@ pub type Level = easy | medium | hard
 
 pub data Step { heel: Square, facing: Facing }
 
+// A game whose mover is a computer giant of this level.
+pub data Position { game: Game, level: Level }
+
+// A move, with the position that it was chosen for, since the game may change during the thinking.
+pub type Plan { pub readonly position: Position, pub readonly move: Step? }
+
+pub fn plan(position: Position, seed: u64) -> Plan {
+  Plan { position, move: choose(position.game, position.level, seed) }
+}
+
 // Returns the mover's step, or none to pass. Only an easy giant uses the seed.
-pub fn choose(game: Game, level: Level, seed: u64) -> Step? {
+fn choose(game: Game, level: Level, seed: u64) -> Step? {
   require not game.is_over()
 
   steps = legal_steps(game)

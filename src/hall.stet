@@ -1,7 +1,9 @@
 // The state that all connections share: the guests, their outboxes and the rooms.
-import shared_state { SharedState, Table, Tx, Visitor }
+import cores
+import shared_state { KeyQueue, SharedState, Table, Tx, Visitor }
 import tasks
 import ./command { Command, RoomName }
+import ./computer { Plan, Position }
 import ./room { GuestId, Refusal, Room }
 
 // A guest who falls further behind than this is disconnected.
@@ -12,6 +14,8 @@ const max_rooms_listed = 50
 // Derive this from a guest's id, to wait for their outbox.
 pub const output_added = tasks.Notify.new()
 
+const thought_wanted = tasks.Notify.new()
+
 // What a guest has yet to be sent. If `is_last` is set, their connection ends after that.
 pub data Outbox { text: Text = "", is_last: Bool = false }
 
@@ -20,21 +24,44 @@ data Guest { outbox: Outbox = Outbox {}, room: RoomName? = none }
 pub shared port Shared = SharedState<Hall>
 
 // A room lasts only while a person sits in it, so the limit on connections bounds both tables.
+// `awaiting_thought` has rooms where it's a computer giant's turn, with the longest wait first.
 pub type Hall {
   guests: Table<GuestId, Guest> = Table(),
   rooms: Table<RoomName, Room> = Table(),
+  awaiting_thought: KeyQueue<RoomName> = KeyQueue(),
   last_guest: GuestId = 0,
 }
 
 fn Hall.visit_tables(edit self, edit visitor: Visitor) {
   @guests.visit(edit visitor)
   @rooms.visit(edit visitor)
+  @awaiting_thought.visit(edit visitor)
 }
 
 pub fn new() -> SharedState<Hall> { shared_state.new(Hall {}, Hall.visit_tables) }
 
-// Passes for each player who takes longer than `turn_time`, until the server stops.
+// Runs until the server stops.
 pub fn keep_games_moving(turn_time: Duration) {
+  _ = tasks.all(() => pass_late_turns(turn_time), move_computer_giants)
+}
+
+// They think on other threads, since a first step takes long enough to hold up every room.
+fn move_computer_giants() {
+  tasks.workers(
+    max_tasks: cores.count(),
+    () => thought_wanted.wait_for_item(
+      () => shared_state.change(Shared, (hall, _) => hall.take_position())
+    ),
+    ((name, position)) => {
+      seed = u64(Random.below(1 << 32))
+      plan = cores.compute(() => computer.plan(position, seed)) else return
+      shared_state.change(Shared, (hall, tx) => hall.follow(edit tx, name, plan))
+    },
+  )
+}
+
+// Passes for each person who takes longer than `turn_time`.
+fn pass_late_turns(turn_time: Duration) {
   while tasks.sleep(1s) is :woke {
     now = Clock.monotonic()
     overdue = shared_state.read(
@@ -133,10 +160,29 @@ fn Hall.leave(edit self, edit tx: Tx, guest: GuestId, name: RoomName) {
   if @rooms.at(name).head_count() == 0 { @rooms.remove(name) }
 }
 
-// Moves what a room has to say into its guests' outboxes.
+fn Hall.take_position(edit self) -> (RoomName, Position)? {
+  name = try @awaiting_thought.pop_front()
+  (name, @rooms.at(name).position() else panic("it isn't a computer giant's turn"))
+}
+
+// If the plan is out of date, then whatever changed the game has put the room back in line.
+fn Hall.follow(edit self, edit tx: Tx, name: RoomName, plan: Plan) {
+  edit one = @rooms.get_to_edit(name) else return
+  one.follow(plan)
+  @deliver(edit tx, name)
+}
+
+// Moves what a room has to say into its guests' outboxes, and tells a computer giant of its turn.
 fn Hall.deliver(edit self, edit tx: Tx, name: RoomName) {
   for message in @rooms.at_to_edit(name).take_messages() {
     @tell(edit tx, message.to, message.text)
+  }
+
+  if @rooms.at(name).is_computers_turn() {
+    @awaiting_thought.push_back(name)
+    tx.wake_all(thought_wanted)
+  } else {
+    @awaiting_thought.remove(name)
   }
 }
 

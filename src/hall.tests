@@ -1,5 +1,6 @@
 import ./computer { Level }
 import ./giant { Giant }
+import ./samples { at }
 
 test "a guest who doesn't read is cut off, and their outbox stops growing" {
   var hall = Hall {}, tx = Tx.for_test()
@@ -125,8 +126,8 @@ fn Lobby.obey(edit self, guest: GuestId, order: Command) -> Text {
   match order {
     :summon(level) => return if @sitters.size == 4 { "no_free_seat" } else { @sit(none, level) }
     :dismiss(giant) => {
-      at = @sitters.find_where(one => one.giant == giant and one.level is not none)
-      @sitters.remove(at else return "not_a_computer")
+      index = @sitters.find_where(one => one.giant == giant and one.level is not none)
+      @sitters.remove(index else return "not_a_computer")
     }
     else => @sitters.retain(one => one.guest != guest)
   }
@@ -167,4 +168,49 @@ test "people and computer giants come and go as in a plain list" (errands: List<
     expect hall.list_open_rooms().starts_with("fen: {model.people()} waiting")
       == (0 < model.people() < 4)
   }
+}
+
+// Surt has stepped to g8 north, and a medium Thrym is to move. Wade is the second guest.
+fn Hall.begin_thinking(edit self, guests: [GuestId]) -> Plan {
+  orders: List<(Int, Command)> = [
+    (0, :join("fen")),
+    (0, :summon(:medium)),
+    (1, :join("fen")),
+    (0, :play(:start)),
+    (0, :play(:step(at("g8"), :north))),
+  ]
+
+  for (index, order) in orders { expect @try_order(guests[index], order) == "" }
+  (_, position) = @take_position() else panic("nobody is thinking")
+  computer.plan(position, 0)
+}
+
+test "a giant thinks again if someone leaves while it's thinking" {
+  var hall = Hall {}, tx = Tx.for_test()
+  guests = [hall.admit(), hall.admit()]
+  stale = hall.begin_thinking(guests)
+  hall.see_off(edit tx, guests[0])
+  _ = hall.take_outbox(guests[1])
+  hall.follow(edit tx, "fen", stale)
+  expect not hall.has_output(guests[1])
+
+  (name, position) = hall.take_position() else panic("the turn was forgotten")
+  hall.follow(edit tx, name, computer.plan(position, 0))
+  expect hall.take_outbox(guests[1]).text.starts_with("Thrym stamps")
+  expect hall.take_position() is none
+}
+
+test "a plan for a room that has emptied does nothing, even to a new room of that name" {
+  var hall = Hall {}, tx = Tx.for_test()
+  guests = [hall.admit(), hall.admit()]
+  stale = hall.begin_thinking(guests)
+  for guest in guests { hall.see_off(edit tx, guest) }
+  hall.follow(edit tx, "fen", stale)
+  expect hall.rooms.is_empty() and hall.awaiting_thought.is_empty()
+
+  newcomer = hall.admit()
+  hall.join(edit tx, newcomer, "fen")
+  _ = hall.take_outbox(newcomer)
+  hall.follow(edit tx, "fen", stale)
+  expect not hall.has_output(newcomer)
 }

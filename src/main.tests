@@ -534,3 +534,49 @@ test "when people race a summons for the last seats, the people get them" with s
     expect send("a", "rooms\n").ends_with("plain: 3 waiting\n")
   })
 }
+
+test "computer giants play a whole game by themselves, and none runs out of time" with scenarios {
+  scenarios.run(main, settings: ["--listen", "127.0.0.1:8090", "--turn-time", "1s"], () => {
+    var seen = send("a", "join\nsummon easy\nsummon medium\nsummon hard\nstart\n")
+    for _ in 0..30 {
+      wait(1s)
+      seen.add(receive("a"))
+    }
+
+    expect seen.count("\nStorm ") == 12 and seen.count("Game over") == 1
+    expect seen.count("runs out of time") == 12 and seen.count("Surt runs out of time") == 12
+    for giant in ["Thrym", "Wade", "Ymir"] {
+      expect seen.count("{giant} stamps") + seen.count("{giant} stands still") == 12
+    }
+  })
+}
+
+test "a computer giant opens the game if it has sat the longest" with scenarios {
+  with_server(() => {
+    _ = send("a", "join\nsummon easy\n")
+    _ = send("b", "join\n")
+    close("a")
+    _ = receive("b")
+    seen = send("b", "start\n")
+    expect seen.contains("Round 1 of 12: Thrym to step.\nThrym stamps")
+    expect seen.ends_with("Your turn, left foot: step, try, moves or pass.\n")
+  })
+}
+
+test "when people pass, look and leave at once, each computer giant moves once" with scenarios {
+  with_server(() => {
+    _ = send("a", "join\nsummon easy\nsummon easy\n")
+    _ = send("b", "join\nstart\n")
+    _ = receive("a")
+    orders = [("a", "pass\nmap\nmap\n"), ("b", "map\nleave\n")]
+    replies = simulate(only: [], () => tasks.map(orders, order => send(order.0, order.1)))
+    seen = replies[0] + receive("a")
+
+    // They move in round 1, and then open round 2.
+    for giant in ["Thrym", "Wade"] {
+      expect seen.count("{giant} stamps") + seen.count("{giant} stands still") == 2
+    }
+
+    expect send("a", "score\n").ends_with("Round 2 of 12: Surt to step.\n")
+  })
+}

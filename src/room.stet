@@ -1,6 +1,6 @@
 // One room: who sits in it, the game that they play, and what each of them is told.
 import ./command { Action }
-import ./computer { Level }
+import ./computer { Level, Plan, Position }
 import ./door { Door }
 import ./foot { Facing, Foot }
 import ./game { Game, Rainfall }
@@ -262,7 +262,10 @@ pub fn Room.play(edit self, guest: GuestId, action: Action) fails Refusal | Miss
 
   match action {
     :start => @start()
-    :step(heel, facing) => @step(guest, heel, facing)
+    :step(heel, facing) => {
+      _ = @game_on_turn_of(guest)
+      @step(heel, facing)
+    }
     :pass => {
       _ = @game_on_turn_of(guest)
       @pass("stands still")
@@ -279,13 +282,33 @@ pub fn Room.play(edit self, guest: GuestId, action: Action) fails Refusal | Miss
   }
 }
 
+pub fn Room.is_computers_turn(self) -> Bool {
+  @game is some(game) and not @seat_of_mover(game).is_person()
+}
+
+// Returns none unless it's a computer giant's turn.
+pub fn Room.position(self) -> Position? {
+  game = try @game
+  :computer(level) = @seat_of_mover(game).occupant else return none
+  Position { game, level }
+}
+
+// Makes a computer giant's move, unless the game has changed since it began to think.
+pub fn Room.follow(edit self, plan: Plan) {
+  if @position() != plan.position { return }
+  step = plan.move else return @pass("stands still")
+  @step(step.heel, step.facing) catch _ { panic("a computer giant's step was refused") }
+}
+
 pub fn Room.is_overdue(self, now: MonotonicTime, turn_time: Duration) -> Bool {
-  @is_playing() and now - @turn_began >= turn_time
+  @is_playing() and not @is_computers_turn() and now - @turn_began >= turn_time
 }
 
 pub fn Room.pass_if_overdue(edit self, now: MonotonicTime, turn_time: Duration) {
   claim @seats == old @seats
-  claim if old @game is some(was) and now - old @turn_began >= turn_time {
+  claim if old @game is some(was)
+      and now - old @turn_began >= turn_time
+      and any seat in @seats { seat.giant == was.mover().giant and seat.is_person() } {
     @has_reached(after_pass(was))
   } else {
     identical(self, old self)
@@ -310,13 +333,14 @@ fn Room.start(edit self) {
   @move_on(game, none)
 }
 
-fn Room.step(edit self, guest: GuestId, heel: Square, facing: Facing) {
-  var game = copy @game_on_turn_of(guest)
+fn Room.step(edit self, heel: Square, facing: Facing) {
+  var game = copy @current_game()
+  giant = game.mover().giant
   foot = Foot { side: game.mover().stance.next_side(), heel, facing }
 
   // allow(slow-guard): it counts four players at most.
   rain = game.step(heel, facing)
-  @announce("{@giant_of(guest).title} stamps: {view.foot(foot)}.\n")
+  @announce("{giant.title} stamps: {view.foot(foot)}.\n")
   @move_on(game, rain)
 }
 
@@ -344,9 +368,7 @@ fn Room.move_on(edit self, take game: Game, rain: Rainfall?) {
 
   @turn_began = Clock.monotonic()
   @announce("\n" + view.whose_turn(game))
-  mover =
-    @seats.first_where(seat => seat.giant == game.mover().giant) else panic("the mover has left")
-  if mover.occupant is :person(guest) { @tell(guest, view.prompt(game)) }
+  if @seat_of_mover(game).occupant is :person(guest) { @tell(guest, view.prompt(game)) }
   @game = game
 }
 
@@ -365,6 +387,10 @@ fn Room.free_giant(self) -> Giant? {
 }
 
 fn Room.latest_computer(self) -> Giant? { @seats.last_where(seat => not seat.is_person())?.giant }
+
+fn Room.seat_of_mover(self, game: Game) -> Seat {
+  @seats.first_where(seat => seat.giant == game.mover().giant) else panic("the mover has left")
+}
 
 fn Room.giant_of(self, guest: GuestId) -> Giant {
   @seats.first_where(seat => seat.belongs_to(guest))?.giant else panic("the guest has no seat here")

@@ -70,3 +70,100 @@ test "however a game ends, all who stayed get the final score once, and then the
     expect news[news.size - 1].starts_with("Game over")
   }
 }
+
+// Surt is guest 0, and has started a game on level ground against computer giants of these levels.
+fn against(levels: [Level]) -> Room {
+  var room = Room()
+  room.join(0, Clock.monotonic())
+  for level in levels { room.summon(level, Clock.monotonic()) }
+  room.play(0, :start)
+  room.game = Game(Giant.all[..1 + levels.size], Plain([0; grid.area]))
+  _ = room.take_messages()
+  room
+}
+
+fn Room.think(self) -> Plan {
+  computer.plan(@position() else panic("it's a person's turn"), 0)
+}
+
+fn Room.let_computers_move(edit self) {
+  while @is_computers_turn() { @follow(@think()) }
+}
+
+test "a computer giant's steps are announced like anyone's, even twice running" {
+  (level, first, gains, second) = each(
+    (Level.medium, "g5, toes north", "Surt +16, Thrym +16", "i3, toes east"),
+    (Level.hard, "b3, toes north", "Surt +2, Thrym +6", "c6, toes north"),
+  )
+  var room = against([level])
+  room.play(0, :step(at("g8"), :north))
+  room.let_computers_move()
+  heard = room.heard_by(0)
+  expect heard.filter(
+    line => ["Surt", "Thrym", "Storm", "Round"].any(word => line.starts_with(word))
+  )
+    == [
+      "Surt stamps: left heel on g8, toes north.",
+      "Round 1 of 12: Thrym to step.",
+      "Thrym stamps: left heel on {first}.",
+      "Storm 1 of 12: {gains}",
+      "Round 2 of 12: Thrym to step.",
+      "Thrym stamps: right heel on {second}.",
+      "Round 2 of 12: Surt to step.",
+    ]
+  expect heard.count(line => line.starts_with("~~3 depth")) == 3
+  expect heard.count(line => line.starts_with("Your turn")) == 1
+}
+
+test "a hard giant beats a person who always passes, and keeps its seat" {
+  var room = against([:hard])
+  while room.is_playing() {
+    room.play(0, :pass)
+    room.let_computers_move()
+  }
+
+  heard = room.heard_by(0)
+  steps = heard.filter_map(line => line.cut_text(" heel on ").1?.replace(", toes", ""))
+  expect steps.join(" ").replace(".", ",")
+    == "b3 north, c6 north, c7 east, b7 south, e4 west, f2 south, "
+      + "h4 east, k4 east, j4 north, k4 east, i4 south, h7 south,"
+  expect heard.last_items(4) == [
+    "Score: Surt 0, Thrym 858",
+    "",
+    "Game over: Thrym wins!",
+    "Here: Surt, Thrym (hard computer). Type start to play.",
+  ]
+
+  room.play(0, :start)
+  expect room.is_playing()
+}
+
+test "a computer giant with nowhere to step is heard to stand still" {
+  var room = against([each(Level.all)])
+  var game = Game([:thrym, :surt], Plain([0; grid.area]))
+  _ = game.step(at("n3"), :west)
+  _ = game.step(at("j4"), :north)
+  room.game = game
+  room.play(0, :pass)
+  _ = room.take_messages()
+  room.follow(room.think())
+  expect room.heard_by(0)[0] == "Thrym stands still."
+}
+
+test "neither the timer nor a person can take a computer giant's turn" {
+  var room = against([:easy])
+  room.play(0, :pass)
+  _ = room.take_messages()
+  room.pass_if_overdue(Clock.monotonic() + 1h, 1s)
+  expect room.play(0, :pass) fails Refusal.not_your_turn
+  expect room.is_computers_turn() and room.unsent.is_empty()
+}
+
+test "a plan is followed once, even if the same giant moves next" {
+  var room = against([:easy])
+  room.play(0, :pass)
+  plan = room.think()
+  for _ in 0..2 { room.follow(plan) }
+  expect room.is_computers_turn()
+  expect room.heard_by(0).count(line => line.starts_with("Thrym stamps")) == 1
+}
