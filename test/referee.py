@@ -108,6 +108,10 @@ class Referee:
         return [step for step in steps if is_legal(self.next_foot(*step))]
 
     def step(self, heel, way):
+        self.stamp(heel, way)
+        self.end_turn()
+
+    def stamp(self, heel, way):
         foot = self.next_foot(heel, way)
         self.feet[self.mover()].append(foot)
         for at, sinking in foot.hollow.items():
@@ -116,7 +120,24 @@ class Referee:
         share, extra = divmod(9, len(rim))
         for i, at in enumerate(rim):
             self.ground[at] += share + (i < extra)
-        self.end_turn()
+
+    def merit(self, level, step):
+        """A medium or hard giant's measure of a step, or of None, which is standing still."""
+        trial = Referee(list(self.feet), self.ground)
+        trial.feet = {giant: list(feet) for giant, feet in self.feet.items()}
+        trial.waiting = [self.mover()]
+        if step:
+            trial.stamp(*step)
+        trial.storm()
+        rivals = [trial.scores[giant] for giant in self.stayers if giant != self.mover()]
+        return trial.scores[self.mover()] - (max(rivals) if level == "hard" else 0)
+
+    def computer_moves(self, level):
+        """The moves that a computer giant may make, with None for a pass."""
+        steps = self.legal_steps()
+        if level == "easy":
+            return steps or [None]
+        return [max([*steps, None], key=lambda step: self.merit(level, step))]
 
     def leave(self, giant):
         self.stayers.remove(giant)

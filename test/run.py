@@ -5,7 +5,9 @@ import random
 import re
 import socket
 import subprocess
+import time
 from concurrent.futures import ThreadPoolExecutor
+from contextlib import contextmanager
 from itertools import zip_longest
 
 from referee import SIDE, WAYS, Referee, flood, name
@@ -83,6 +85,13 @@ def take_turn(rng, mover, referee, may_pass):
     return mover.ask(f"step {name(heel)} {way}")
 
 
+def check_reports(number, heard, referee):
+    reports = [line for line in heard if re.match(r"Storm|Lake|Score|  \d+ [a-z]+ers", line)]
+    for shown, expected in zip_longest(reports, referee.reports):
+        assert shown == expected, f"game {number} showed {shown!r}, and not {expected!r}"
+    assert [line for line in heard if line.startswith("Game over")] == [referee.outcome()]
+
+
 def play_game(number, is_restless):
     """Plays random steps to the end, beside a referee. Restless players also pass and leave."""
     rng = random.Random(number)
@@ -113,13 +122,81 @@ def play_game(number, is_restless):
         assert not reply[0].startswith("Sorry"), reply
         heard += reply if mover is witness else witness.ask("")
 
-    reports = [line for line in heard if re.match(r"Storm|Lake|Score|  \d+ [a-z]+ers", line)]
-    for shown, expected in zip_longest(reports, referee.reports):
-        assert shown == expected, f"game {number} showed {shown!r}, and not {expected!r}"
-    assert [line for line in heard if line.startswith("Game over")] == [referee.outcome()]
+    check_reports(number, heard, referee)
     assert is_restless or sum(line.startswith("Storm") for line in heard) == 12
     for player in players.values():
         player.quit()
+
+
+def play_computers(number, levels):
+    """Plays random steps against computer giants, while the referee judges each of their moves."""
+    rng, person = random.Random(number), Player()
+    for command in [f"join solo-{number}", *(f"summon {level}" for level in levels), "start"]:
+        person.ask(command)
+    referee = Referee(GIANTS[: 1 + len(levels)], read_ground(person))
+    heard = []
+
+    while not referee.is_over():
+        giant = referee.mover()
+        if giant == "Surt":
+            moves = [rng.choice(referee.legal_steps() or [None])]
+            person.send(f"step {name(moves[0][0])} {moves[0][1]}" if moves[0] else "pass")
+        else:
+            moves = referee.computer_moves(levels[GIANTS.index(giant) - 1])
+
+        heard += person.read_until(tuple(f"{one} st" for one in GIANTS))
+        step = re.fullmatch(rf"{giant} stamps: \w+ heel on (\w)(\d+), toes (\w+)\.", heard[-1])
+        move = step and ((ord(step[1]) - ord("a"), int(step[2]) - 1), step[3])
+        assert move in moves, f"game {number} showed {heard[-1]!r}, and not one of {moves}"
+        if move:
+            referee.step(*move)
+        else:
+            assert heard[-1] == f"{giant} stands still."
+            referee.end_turn()
+
+    check_reports(number, heard + person.read_until("Game over"), referee)
+    person.quit()
+
+
+def pass_to_the_end(person):
+    """Returns the longest that a computer giant took over a move."""
+    storms, slowest, began = 0, 0, None
+    for line in person.lines:
+        assert "runs out of time" not in line and not line.startswith("Sorry"), line
+        storms += line.startswith("Storm")
+        if re.match(r"(Thrym|Wade|Ymir) st", line):
+            slowest = max(slowest, time.monotonic() - began)
+        if line.startswith("Your turn"):
+            person.send("pass")
+
+        # A turn begins with the move before it, so any wait for the server is counted too.
+        if re.match(r"Your turn|(Thrym|Wade|Ymir) st", line):
+            began = time.monotonic()
+        if line.startswith("Game over"):
+            break
+    assert storms == 12
+    return slowest
+
+
+def crowd_with_hard_giants():
+    people, onlooker = [Player() for _ in range(50)], Player()
+    for number, person in enumerate(people):
+        person.ask(f"join crowd-{number}" + "\nsummon hard" * 3)
+    with ThreadPoolExecutor(len(people)) as pool:
+        games = [pool.submit(pass_to_the_end, person) for person in people]
+        for person in people:
+            person.send("start")
+        slowest_reply = 0
+        while not all(game.done() for game in games):
+            asked = time.monotonic()
+            onlooker.ask("rooms")
+            slowest_reply = max(slowest_reply, time.monotonic() - asked)
+            time.sleep(0.01)
+    slowest_move = max(game.result() for game in games)
+    print(f"slowest move {slowest_move:.3f} s, slowest reply {slowest_reply:.3f} s")
+    assert slowest_move < 1 and slowest_reply < 1
+    for person in [*people, onlooker]:
+        person.quit()
 
 
 def send_too_much():
@@ -141,19 +218,29 @@ def flood_a_room():
     stranger.quit()
 
 
-def main():
-    command = [os.environ["PROGRAM"], "--listen", f"127.0.0.1:{PORT}"]
+@contextmanager
+def serving(*options):
+    command = [os.environ["PROGRAM"], "--listen", f"127.0.0.1:{PORT}", *options]
     with subprocess.Popen(command, stdout=subprocess.PIPE, text=True) as server:
         try:
             assert server.stdout.readline().startswith("listening on")
-            with ThreadPoolExecutor(30) as pool:
-                list(pool.map(play_game, range(48), [False] * 30 + [True] * 18))
-            send_too_much()
-            flood_a_room()
+            yield
             server.terminate()
             assert server.wait(timeout=20) == 0
         finally:
             server.kill()
+
+
+def main():
+    with serving():
+        with ThreadPoolExecutor(30) as pool:
+            list(pool.map(play_game, range(48), [False] * 30 + [True] * 18))
+        for number, levels in enumerate(["medium", "hard", "easy medium hard", "hard hard"]):
+            play_computers(number, levels.split())
+        send_too_much()
+        flood_a_room()
+    with serving("--turn-time", "2s"):
+        crowd_with_hard_giants()
 
 
 main()
