@@ -1,4 +1,3 @@
-import ./giant { Giant }
 import ./samples { at }
 import ./view
 

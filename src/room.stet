@@ -191,7 +191,12 @@ pub fn Room.dismiss(edit self, giant: Giant) fails Refusal {
 pub fn Room.leave(edit self, guest: GuestId) {
   spec is_last = every seat in old @seats { seat.belongs_to(guest) or not seat.is_person() }
   claim if is_last { @seats.is_empty() and @game is none }
-  claim is_last or @seats == (old @seats).filter(seat => not seat.belongs_to(guest))
+  claim is_last or every gone in old @seats {
+    if gone.belongs_to(guest) {
+      @seats == (old @seats).filter(seat => seat.giant != gone.giant)
+    }
+  }
+
   claim if old @game is none { @game is none }
 
   // The game loses this guest's giant. If it wasn't their turn, the mover gets no more time.
@@ -283,11 +288,18 @@ pub fn Room.play(edit self, guest: GuestId, action: Action) fails Refusal | Miss
 }
 
 pub fn Room.is_computers_turn(self) -> Bool {
+  claim result == (@position() is not none)
+
   @game is some(game) and not @seat_of_mover(game).is_person()
 }
 
 // Returns none unless it's a computer giant's turn.
 pub fn Room.position(self) -> Position? {
+  claim every game: Game, level: Level {
+    (result == Position { game, level })
+      == (@game == game and is_turn_of(:computer(level), @seats, game))
+  }
+
   game = try @game
   :computer(level) = @seat_of_mover(game).occupant else return none
   Position { game, level }
@@ -295,6 +307,20 @@ pub fn Room.position(self) -> Position? {
 
 // Makes a computer giant's move, unless the game has changed since it began to think.
 pub fn Room.follow(edit self, plan: Plan) {
+  claim @seats == old @seats
+
+  // It moves only on its own turn, by a person's rules, and as its level should in this very game.
+  claim if old @game is some(was)
+      and was == plan.position.game
+      and is_turn_of(:computer(plan.position.level), @seats, was) {
+    computer.is_right(was, plan.position.level, plan.move) and match plan.move {
+      some(step) => @has_reached(after_step(was, step.heel, step.facing))
+      none => @has_reached(after_pass(was))
+    }
+  } else {
+    identical(self, old self)
+  }
+
   if @position() != plan.position { return }
   step = plan.move else return @pass("stands still")
   @step(step.heel, step.facing) catch _ { panic("a computer giant's step was refused") }
@@ -373,11 +399,18 @@ fn Room.move_on(edit self, take game: Game, rain: Rainfall?) {
 }
 
 fn Room.seat(edit self, seat: Seat) {
+  proved require @game is none and (seat.is_person() or not @seats.is_empty())
+  proved require every other in @seats {
+    other.giant != seat.giant and not (seat.is_person() and other.occupant == seat.occupant)
+  }
+
   @announce("{seat.label()} joins.\n")
   @seats.push(seat)
 }
 
 fn Room.unseat(edit self, giant: Giant) {
+  proved require @game is none and any seat in @seats { seat.is_person() and seat.giant != giant }
+
   @seats.retain(seat => seat.giant != giant)
   @announce("{giant.title} leaves.\n")
 }
