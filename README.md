@@ -1,6 +1,6 @@
 # Lakes in Giant Footprints
 
-A board game for two to four players, served over TCP. Giants stamp hollows into soft ground, and rain decides whose footprints become the best swimming lakes.
+A board game for two to four players, served over TCP, where computer giants can take the other seats. Giants stamp hollows into soft ground, and rain decides whose footprints become the best swimming lakes.
 
 ## Playing
 
@@ -27,6 +27,22 @@ Type `rules` for [the full rules](src/rules.txt), and `help` for the commands. `
 
 Rooms aren't private. Anyone can list those that are waiting, take a free seat and start the game. So that a stranger can't flood you, a room admits at most 10 joins in any 60 seconds.
 
+## Playing alone
+
+Connect, and summon up to three computer giants:
+
+    join fen
+    summon hard
+    start
+
+They move by themselves, and stay for the next game. Plain `summon` means medium, and `dismiss Thrym` sends Thrym away between games.
+
+- **Easy** steps at random.
+- **Medium** takes the step that leaves it the most points per storm, as `try` would show them.
+- **Hard** takes the step that leaves it the greatest lead per storm over its best rival.
+
+Each `summon` counts as one of the room's 10 joins. A person who joins a full room between games takes the seat of the giant that was summoned last. When the last person leaves, the computer giants go too.
+
 ## What's proved
 
 - **Water** on every square stands exactly as high as the lowest escape route to the edge allows, on any ground.
@@ -37,9 +53,10 @@ Rooms aren't private. Anyone can list those that are waiting, take a free seat a
 - **Scores** start at 0, and only a storm changes one. It adds just the fares of the bathers in that giant's own footprints, doubled at a best lake, whoever shares the lake. The winners are the highest scorers who stayed.
 - **Legal steps.** The mover's step is accepted just when it keeps the rules of the stride, is wholly on the board and misses every standing foot. Feet alternate, beginning with the left. The steps worked out for `moves`, and the ground worked out for `try`, follow the same rules. So does the step worked out for the first-step hint, which keeps off the edge, and is g8 north whenever that's legal. That there always is such a step, and how the hint is written, are only tested.
 - **Turns.** It's always the turn of a player who's still there. Everyone who stays has one turn in each round, and each round that's finished brings exactly one storm. Each round after the first is opened by the next player who's still there, in joining order, after the last opener, so nobody opens two running. The others follow in that order. A game ends after 12 rounds, or at once if only one player is left.
-- **A room** takes a step or a pass only from the player whose turn it is, never refuses their pass or legal step, and makes just that move in the game. A refused move or a `try` leaves the game as it was. The players in a game are just those who are seated, with one giant each, and one who leaves takes only their own giant out.
-- **Joins.** A room admits at most 10 joins in any 60 seconds. Within that limit, it refuses one only if it's full or in a game. A refused join leaves the room as it was.
-- **Time.** When the timer looks at a room, it passes one turn if that turn is overdue, and otherwise changes nothing. Each new turn restarts the clock. Looking around, a refused move and another player's leaving don't.
+- **A room** takes a step or a pass only from the player whose turn it is, never refuses their pass or legal step, and makes just that move in the game. A refused move or a `try` leaves the game as it was. The players in a game are just those who are seated, with one giant each. One who leaves takes only their own giant out, unless they're the last person, and then no computer giant or game remains.
+- **Computer giants** move only on their own turn, and a move does to the game just what a person's would. Their steps are legal. An easy giant passes only if it has no legal step. A medium or hard giant has no better move by its own measure, in the game as it stands when it moves, and passes only if every step is worse. Which of equally good steps it takes, and that easy's steps are equally likely, are only tested.
+- **Joins.** A room admits at most 10 joins in any 60 seconds, counting each summons. Within that limit, it refuses a person only if it has four people or is in a game. A join unseats nobody, except the latest computer giant in a full room. A dismissal unseats just the computer giant that it names, and only between games. A refused join, summons or dismissal leaves the room as it was.
+- **Time.** When the timer looks at a room, it passes one turn if that turn is a person's and is overdue, and otherwise changes nothing. Each new turn restarts the clock. Looking around, a refused move and another player's leaving don't.
 
 ### Where the proofs stop
 
@@ -49,10 +66,12 @@ The claims take a few things from the code, so these are only tested: the square
 
 ## What's only tested
 
-Reading commands, getting each one to its sender's room, giving a room the time of each join, which refusal a join gets, the maps and reports, announcing the final score and the winners, the first swells, noticing a dropped or silent connection, that the timer looks at every room, and players who act at the same moment.
+Reading commands, getting each one to its sender's room, giving a room the time of each join, which refusal a join, a summons or a dismissal gets, the list of rooms, forgetting a room once it's empty, that each computer giant gets to think and how soon it moves, the maps and reports, announcing the final score and the winners, the first swells, noticing a dropped or silent connection, that the timer looks at every room, and players who act at the same moment.
 
-test/run.py plays 48 games against the built server, 30 at a time, with passes and departures in some. test/referee.py, a second version of the rules, is given only the first ground and the moves. The ground, depths, legal steps, turns, bathers, scores and winners that players are shown have to match its own.
+test/run.py plays 48 games against the built server, 30 at a time, with passes and departures in some. test/referee.py, a second version of the rules, is given only the first ground and the moves. The ground, depths, legal steps, turns, bathers, scores and winners that players are shown have to match its own. It also judges every move that computer giants make in four more games.
+
+The same script starts 50 rooms together, each with three hard giants, and requires every move, and every answer to `rooms`, within a second. Computer giants think on all the machine's cores. The slowest move takes about 0.2 s on four cores, and about 0.6 s on one.
 
 ## What's checked at run time
 
-Indexes and arithmetic are checked where they aren't proved, and so is that a player doesn't take two seats in one room. A failed check in a command ends only that player's connection.
+Indexes and arithmetic are checked where they aren't proved, and so is that a player doesn't take two seats in one room. A failed check in a command ends only that player's connection, and one in a computer giant's turn holds up only its own game.
