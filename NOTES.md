@@ -1,7 +1,7 @@
 # Notes
 
 ## Open questions
-None.
+- Should a game go on after its last person hands over? The ticket says that it "plays on", but doesn't name rule 14, by which no room or game outlives its last person. Rule 14 is kept: they see `You leave the room.`, and the room empties with its game.
 
 ## Rules that must always hold
 1. Water stands exactly as high as the lowest escape route to the board's edge allows.
@@ -18,6 +18,9 @@ None.
 12. A computer giant plays by just the rules that I do, and only on its own turn.
 13. A medium or hard giant never has a better move, by its own measure, than the one that it makes.
 14. A room is never too full for a person while a computer giant waits there, and no room or game outlives its last person.
+15. Handing over moves no foot or earth, changes no score, and costs nobody a turn.
+16. The giant that I hand over plays just as a summoned one of its level would in its place.
+17. A refused handover changes nothing.
 
 ## Other rules
 - Players get the giants Surt, Thrym, Wade and Ymir, whichever is the first that's free.
@@ -39,11 +42,13 @@ None.
 - A connection is closed after an hour of silence outside a game, after a minute without reading, or when it falls 128 KiB behind. The hour runs from its last whole line or the end of its last game, whichever is later.
 - An unfinished line counts as silence, however long it is. In a game it never closes the connection, and the turn timer passes the turn as usual. Once finished, it's obeyed whole, as things then stand.
 - `rooms` lists the first 50 rooms that have fewer than four people and no game, even one that has had its 10 joins, and counts the rest. A room with computer giants shows as `fen: 1 waiting, 3 computer`.
-- Between games, anyone seated may `summon` or `dismiss` a computer giant. It gets the first free name, comes last in joining order, and stays from game to game. Only its `joins.` line and the `Here:` line mark it, as in `Thrym (hard computer)`.
+- Between games, anyone seated may `summon` or `dismiss` a computer giant. It gets the first free name, comes last in joining order, and stays from game to game. Only its `joins.` or `takes over.` line and the `Here:` line mark it, as in `Thrym (hard computer)`.
 - Whenever the `Here:` line shows someone alone, it's followed by `Type summon to play against the computer.`
 - A refused `summon` or `dismiss` changes nothing, and nobody else hears of it. The reasons come in this order: a badly formed command, no room, a game under way, and then no free seat and too many joins, or no such computer giant.
-- A person who joins a full room between games replaces the computer giant that was summoned last, and comes last in joining order. That counts as one join, and if it's refused the giant stays.
+- A person who joins a full room between games replaces the computer giant that's last in joining order, and comes last in that order. That counts as one join, and if it's refused the giant stays.
+- During a game, on their turn or off it, a person may `handover` their giant, which becomes a computer giant of the level that they name, or medium. They see just `You leave the room.`, and the others see `Surt (hard computer) takes over.` The giant keeps its name and its place in the order of play and of joining, isn't marked `(left)`, can win, and stays seated after the game. Another mover's clock runs on.
+- A handover isn't a join, so it neither counts toward the 10 nor is refused for them. It's refused for a badly formed command, no room or no game, in that order, and nobody else hears of that.
 - Easy takes any legal step, each as likely as any other. Medium takes the step that leaves it the most points per storm. Hard takes the one that leaves the greatest lead per storm over the best rival who's still there, which may be negative.
 - Among equal steps, medium and hard take the first that `moves` would list, and they pass only if standing still is strictly better than every step. Any level passes if it has no legal step.
 - A computer giant moves within a second, even with 50 rooms of three hard giants, and never runs out of time. If someone leaves while it's thinking, it chooses for the game as it then stands.
-- A game goes on while it has two players and one is a person. When the last person leaves or is disconnected, the room empties at once, with its computer giants and any game.
+- A game goes on while it has two players and one is a person. When the last person leaves, hands over or is disconnected, the room empties at once, with its computer giants and any game.
