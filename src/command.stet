@@ -21,6 +21,7 @@ pub const help = """
   ground             show every square's height and maker, wet or dry
   lakes              show who would bathe, and who would score
   score              show the score, and whose turn it is
+  handover [LEVEL]   leave, and let the computer play on: easy, medium or hard
   leave              leave your room, and give up any game
   quit               disconnect
 
@@ -37,6 +38,7 @@ pub type Command =
   | join(RoomName)
   | summon(Level)
   | dismiss(Giant)
+  | hand_over(Level)
   | leave
   | quit
   | play(Action)
@@ -59,6 +61,7 @@ pub table Mistake | reason: Str {
   bad_step        | "name a square from a1 to n14 and a direction, as in: g8 north"
   bad_level       | "summon easy, medium or hard"
   bad_giant       | "name a giant, as in: dismiss Thrym"
+  bad_handover    | "type handover easy, medium or hard"
 }
 
 // Ignores case and spacing. Returns none for a blank line.
@@ -77,6 +80,9 @@ pub fn parse(line: [u8]) -> Command? fails Mistake {
     ["summon", ..] => fail Mistake.bad_level
     ["dismiss", name] => :dismiss(Giant.from_name(name) else fail Mistake.bad_giant)
     ["dismiss", ..] => fail Mistake.bad_giant
+    ["handover"] => :hand_over(:medium)
+    ["handover", level] => :hand_over(Level.from_name(level) else fail Mistake.bad_handover)
+    ["handover", ..] => fail Mistake.bad_handover
     ["leave"] => :leave
     ["quit"] => :quit
     words => :play(parse_action(words))

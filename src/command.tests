@@ -7,6 +7,8 @@ expect parse("try n14 w") == :play(:preview(at("n14"), :west))
 expect parse("summon") == :summon(:medium)
 expect parse("Summon  HARD") == :summon(:hard)
 expect parse("dismiss Ymir") == :dismiss(:ymir)
+expect parse("handover") == :hand_over(:medium)
+expect parse("HandOver  EASY") == :hand_over(:easy)
 expect parse(" ") is none
 expect parse("dance") fails :unknown
 
@@ -31,4 +33,9 @@ test "a dismissal names one giant" {
   expect parse(each("dismiss", "dismiss bob", "dismiss t", "dismiss surt ymir")) fails :bad_giant
 }
 
+test "a handover names one level at most" {
+  expect parse(each("handover giant", "handover h", "handover hard now")) fails :bad_handover
+}
+
+expect help.contains("\nhandover [LEVEL] ")
 expect (help + rules).lines().all(line => line.size <= 80)

@@ -127,6 +127,11 @@ pub fn Hall.obey(edit self, edit tx: Tx, guest: GuestId, order: Command) {
       @rooms.at_to_edit(name).dismiss(giant)
       @deliver(edit tx, name)
     }
+    :hand_over(level) => {
+      name = @room_of(guest)
+      @rooms.at_to_edit(name).hand_over(guest, level)
+      @show_out(edit tx, guest, name)
+    }
     :leave => @leave(edit tx, guest, @room_of(guest))
     :play(action) => {
       name = @room_of(guest)
@@ -155,6 +160,11 @@ fn Hall.join(edit self, edit tx: Tx, guest: GuestId, name: RoomName) {
 
 fn Hall.leave(edit self, edit tx: Tx, guest: GuestId, name: RoomName) {
   @rooms.at_to_edit(name).leave(guest)
+  @show_out(edit tx, guest, name)
+}
+
+// The guest has given up their seat in this room.
+fn Hall.show_out(edit self, edit tx: Tx, guest: GuestId, name: RoomName) {
   @guests.at_to_edit(guest).room = none
   @deliver(edit tx, name)
   if @rooms.at(name).head_count() == 0 { @rooms.remove(name) }

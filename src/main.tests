@@ -580,3 +580,51 @@ test "when people pass, look and leave at once, each computer giant moves once" 
     expect send("a", "score\n").ends_with("Round 2 of 12: Surt to step.\n")
   })
 }
+
+const not_seated = "Sorry: you aren't in a room. Type join.\n"
+
+test "a person who hands over is free to go, and the computer takes their turn" with scenarios {
+  with_server(() => {
+    for player in ["a", "b"] { _ = send(player, "join fen\n") }
+    _ = send("a", "start\nstep g8 north\n")
+    _ = receive("b")
+    expect send("b", "HANDOVER\n") == "You leave the room.\n"
+    seen = receive("a")
+    expect seen.starts_with("Thrym (medium computer) takes over.\nThrym stamps: left heel")
+    expect seen.contains("Thrym stamps: right heel")
+    expect seen.contains("Round 2 of 12: Surt to step.")
+
+    expect send("b", "pass\n") == not_seated
+    expect send("b", "join fen\n").starts_with("Sorry: that room is in the middle of a game")
+    expect send("b", "join bog\n").starts_with("You are Surt")
+  })
+}
+
+test "a handover is refused for the first reason that applies" with scenarios {
+  with_server(() => {
+    _ = receive("a")
+    expect send("a", "handover giant\nhandover hard now\nhandover\n")
+      == "Sorry: type handover easy, medium or hard.\n".repeat(2) + not_seated
+
+    no_game = "Sorry: there's no game yet. Type start when everyone is here.\n"
+    expect send("a", "join fen\nhandover\n").ends_with(no_game)
+    _ = send("b", "join fen\n")
+    _ = receive("a")
+    expect send("b", "handover hard\n") == no_game
+    expect send("a", "rooms\n") == "fen: 2 waiting\n"
+    expect send("b", "start\n").starts_with("The giants come")
+  })
+}
+
+test "when the last person hands over, the room empties with its game" with scenarios {
+  is_on_turn = each(true, false)
+  with_server(() => {
+    start_game(["a", "b"])
+    (first, last) = if is_on_turn { ("b", "a") } else { ("a", "b") }
+    _ = send(first, "handover\n")
+    _ = receive(last)
+    expect send(last, "handover\n") == "You leave the room.\n"
+    expect send(last, "rooms\n").starts_with("No room is waiting")
+    expect send(first, "join\n").ends_with(alone("Surt"))
+  })
+}

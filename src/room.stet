@@ -221,6 +221,19 @@ pub fn Room.leave(edit self, guest: GuestId) {
   if was_mover or game.is_over() { @move_on(game, rain) } else { @game = game }
 }
 
+// The guest leaves, and their giant plays on as a computer giant.
+pub fn Room.hand_over(edit self, guest: GuestId, level: Level) fails Refusal {
+  if @game is none { fail Refusal.no_game }
+
+  // Computer giants never play on by themselves.
+  if @head_count() == 1 { return @leave(guest) }
+
+  index = @seats.find_where(seat => seat.belongs_to(guest)) else panic("the guest has no seat here")
+  @seats[index].occupant = :computer(level)
+  @tell(guest, "You leave the room.\n")
+  @announce("{@seats[index].label()} takes over.\n")
+}
+
 pub fn Room.play(edit self, guest: GuestId, action: Action) fails Refusal | Misstep {
   // Nobody moves out of turn, or moves someone else's giant.
   claim if succeeds and action is :step(_, _) | :pass {

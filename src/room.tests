@@ -90,6 +90,10 @@ fn Room.let_computers_move(edit self) {
   while @is_computers_turn() { @follow(@think()) }
 }
 
+fn is_move_or_storm(line: Str) -> Bool {
+  ["Surt", "Thrym", "Storm", "Round"].any(word => line.starts_with(word))
+}
+
 test "a computer giant's steps are announced like anyone's, even twice running" {
   (level, first, gains, second) = each(
     (Level.medium, "g5, toes north", "Surt +16, Thrym +16", "i3, toes east"),
@@ -99,18 +103,15 @@ test "a computer giant's steps are announced like anyone's, even twice running" 
   room.play(0, :step(at("g8"), :north))
   room.let_computers_move()
   heard = room.heard_by(0)
-  expect heard.filter(
-    line => ["Surt", "Thrym", "Storm", "Round"].any(word => line.starts_with(word))
-  )
-    == [
-      "Surt stamps: left heel on g8, toes north.",
-      "Round 1 of 12: Thrym to step.",
-      "Thrym stamps: left heel on {first}.",
-      "Storm 1 of 12: {gains}",
-      "Round 2 of 12: Thrym to step.",
-      "Thrym stamps: right heel on {second}.",
-      "Round 2 of 12: Surt to step.",
-    ]
+  expect heard.filter(is_move_or_storm) == [
+    "Surt stamps: left heel on g8, toes north.",
+    "Round 1 of 12: Thrym to step.",
+    "Thrym stamps: left heel on {first}.",
+    "Storm 1 of 12: {gains}",
+    "Round 2 of 12: Thrym to step.",
+    "Thrym stamps: right heel on {second}.",
+    "Round 2 of 12: Surt to step.",
+  ]
   expect heard.count(line => line.starts_with("~~3 depth")) == 3
   expect heard.count(line => line.starts_with("Your turn")) == 1
 }
@@ -166,4 +167,55 @@ test "a plan is followed once, even if the same giant moves next" {
   for _ in 0..2 { room.follow(plan) }
   expect room.is_computers_turn()
   expect room.heard_by(0).count(line => line.starts_with("Thrym stamps")) == 1
+}
+
+test "a giant that's handed over on its turn takes that turn, unseen by its person" {
+  var room = level_room(2)
+  room.play(0, :step(at("g8"), :north))
+  _ = room.take_messages()
+  room.hand_over(1, :medium)
+  room.let_computers_move()
+  expect room.heard_by(1) == ["You leave the room."]
+  expect room.heard_by(0).filter(is_move_or_storm) == [
+    "Thrym (medium computer) takes over.",
+    "Thrym stamps: left heel on g5, toes north.",
+    "Storm 1 of 12: Surt +16, Thrym +16",
+    "Round 2 of 12: Thrym to step.",
+    "Thrym stamps: right heel on i3, toes east.",
+    "Round 2 of 12: Surt to step.",
+  ]
+}
+
+test "a giant that's handed over keeps its feet and score, can win, and stays seated" {
+  var room = level_room(2)
+  room.play(0, :step(at("g8"), :north))
+  room.play(1, :step(at("c4"), :north))
+  room.play(1, :pass)
+  expect room.heard_by(1).has("Score: Surt 4, Thrym 4")
+  _ = room.take_messages()
+  room.hand_over(0, :hard)
+  room.let_computers_move()
+  expect room.heard_by(1).filter(line => is_move_or_storm(line) or is_news(line))[..4] == [
+    "Surt (hard computer) takes over.",
+    "Surt stamps: right heel on g5, toes north.",
+    "Storm 2 of 12: Surt +32, Thrym +2",
+    "Score: Surt 36, Thrym 6",
+  ]
+
+  while room.is_playing() {
+    room.play(1, :pass)
+    room.let_computers_move()
+  }
+
+  expect room.heard_by(1).last_items(4) == [
+    "Score: Surt 1216, Thrym 26",
+    "",
+    "Game over: Surt wins!",
+    "Here: Surt (hard computer), Thrym. Type start to play.",
+  ]
+
+  expect room.head_count() == 1 and room.computer_count() == 1
+  _ = room.take_messages()
+  room.dismiss(:surt)
+  expect room.heard_by(1)[0] == "Surt leaves."
 }
