@@ -87,7 +87,7 @@ test "whatever strangers do, ten join in a minute, and a host hears little" (bur
 }
 
 type Caller = Int where 0 <= it < 5
-type Errand = join | leave | summon(Level) | dismiss(Giant) | pause
+type Errand = join | leave | summon(Level) | dismiss(Giant) | hand_over(Level) | pause
 
 // One seat of the model. `level` is none for a person, and `guest` is none for a computer giant.
 data Sitter { giant: Giant, guest: GuestId?, level: Level? }
@@ -129,6 +129,7 @@ fn Lobby.obey(edit self, guest: GuestId, order: Command) -> Text {
       index = @sitters.find_where(one => one.giant == giant and one.level is not none)
       @sitters.remove(index else return "not_a_computer")
     }
+    :hand_over(_) => return "no_game"
     else => @sitters.retain(one => one.guest != guest)
   }
 
@@ -147,6 +148,7 @@ test "people and computer giants come and go as in a plain list" (errands: List<
       :leave => :leave
       :summon(level) => :summon(level)
       :dismiss(giant) => :dismiss(giant)
+      :hand_over(level) => :hand_over(level)
       :pause => {
         _ = tasks.sleep(20s)
         continue
@@ -213,4 +215,28 @@ test "a plan for a room that has emptied does nothing, even to a new room of tha
   _ = hall.take_outbox(newcomer)
   hall.follow(edit tx, "fen", stale)
   expect not hall.has_output(newcomer)
+}
+
+test "a giant that's thinking isn't disturbed when someone hands over" {
+  var hall = Hall {}, tx = Tx.for_test()
+  guests = [hall.admit(), hall.admit()]
+  plan = hall.begin_thinking(guests)
+  _ = hall.take_outbox(guests[0])
+  expect hall.try_order(guests[1], :hand_over(:easy)) == ""
+  hall.follow(edit tx, "fen", plan)
+  expect hall.take_outbox(guests[0]).text
+    .starts_with("Wade (easy computer) takes over.\nThrym stamps")
+
+  (_, next) = hall.take_position() else panic("Wade's turn was forgotten")
+  expect next.level is :easy and next.game.mover().giant is :wade
+}
+
+test "when the last person hands over, no giant is left waiting to think" {
+  var hall = Hall {}, tx = Tx.for_test()
+  guests = [hall.admit(), hall.admit()]
+  stale = hall.begin_thinking(guests)
+  for guest in guests { expect hall.try_order(guest, :hand_over(:hard)) == "" }
+  expect hall.rooms.is_empty() and hall.awaiting_thought.is_empty()
+  hall.follow(edit tx, "fen", stale)
+  expect hall.rooms.is_empty()
 }

@@ -628,3 +628,106 @@ test "when the last person hands over, the room empties with its game" with scen
     expect send(first, "join\n").ends_with(alone("Surt"))
   })
 }
+
+test "a handover leaves the mover's clock running" with scenarios {
+  scenarios.run(main, settings: ["--listen", "127.0.0.1:8090", "--turn-time", "4s"], () => {
+    for player in ["a", "b", "c"] { _ = send(player, "join fen\n") }
+    began = checkpoint().at
+    _ = send("a", "start\n")
+    _ = receive("c")
+    wait(3s - Duration.from_ms(checkpoint().at - began))
+    expect send("c", "handover easy\n") == "You leave the room.\n"
+    expect receive("a") == "Wade (easy computer) takes over.\n"
+
+    wait(2s)
+    seen = receive("a")
+    expect checkpoint().at - began <= 6000
+    expect seen.starts_with("Surt runs out of time, and stands still.\n")
+    expect seen.ends_with("Round 1 of 12: Thrym to step.\n")
+  })
+}
+
+test "a giant that's handed over hasn't left, however its person goes" with scenarios {
+  then = each("", "leave\n", "quit\n")
+  with_server(() => {
+    start_game(["a", "b", "c"])
+    _ = send("b", "handover\n" + then)
+    close("b")
+    _ = send("c", "leave\n")
+    expect receive("a") == "Thrym (medium computer) takes over.\nWade leaves.\n"
+    expect send("a", "score\n")
+      == "Score: Surt 0, Thrym 0, Wade 0 (left)\nRound 1 of 12: Surt to step.\n"
+  })
+}
+
+// The people pass until the game is over. Returns what the first of them saw.
+fn pass_to_the_end(people: [Str]) -> Text {
+  var seen = ""
+  while not seen.contains("Game over") {
+    for other in people[1..] { _ = send(other, "pass\n") }
+    seen.add(send(people[0], "pass\n"))
+  }
+
+  seen
+}
+
+test "a giant that's handed over keeps its place in joining order" with scenarios {
+  with_server(() => {
+    _ = send("a", "join fen\n")
+    _ = send("b", "join fen\nsummon easy\n")
+    _ = send("c", "join fen\nstart\n")
+    _ = send("b", "handover hard\n")
+    expect pass_to_the_end(["a", "c"]).contains(
+      "\nHere: Surt, Thrym (hard computer), Wade (easy computer), Ymir. Type start to play.\n"
+    )
+    expect send("a", "rooms\n") == "fen: 2 waiting, 2 computer\n"
+    expect send("d", "join fen\n").contains("You are Wade")
+    expect send("e", "join fen\n").ends_with("Here: Surt, Ymir, Wade, Thrym. Type start to play.\n")
+  })
+}
+
+test "a handover isn't refused for the room's ten joins, or counted among them" with scenarios {
+  summonses = each(7, 8)
+  with_server(() => {
+    began = checkpoint().at
+    for player in ["a", "b"] { _ = send(player, "join fen\n") }
+    _ = send("a", "summon\ndismiss Wade\n".repeat(summonses) + "start\n")
+    _ = receive("b")
+    expect send("b", "handover\n") == "You leave the room.\n"
+    _ = pass_to_the_end(["a"])
+    expect send("a", "rooms\n") == "fen: 1 waiting, 1 computer\n"
+    if summonses == 7 {
+      expect send("a", "summon\n").starts_with("Wade (medium computer) joins.")
+    }
+
+    expect send("a", "summon\n") == too_many_joins
+    expect checkpoint().at - began < 60_000
+  })
+}
+
+test "when handovers race with a pass, nobody gains or loses a turn" with scenarios {
+  with_server(() => {
+    start_game(["a", "b", "c", "d"])
+    orders = [("a", "pass\n"), ("b", "pass\nhandover easy\n"), ("c", "handover easy\n")]
+    _ = simulate(only: [], () => tasks.map(orders, order => send(order.0, order.1)))
+    seen = receive("d")
+    expect seen.count(" takes over.") == 2 and seen.contains("Round 1 of 12: Ymir to step.")
+    for giant in ["Surt", "Thrym", "Wade"] {
+      expect seen.count("{giant} stamps") + seen.count("{giant} stands still") == 1
+    }
+  })
+}
+
+test "when everyone hands over at once, no room is left" with scenarios {
+  with_server(() => {
+    players = ["a", "b", "c"]
+    start_game(players)
+    replies =
+      simulate(only: [], () => tasks.map(players, player => send(player, "handover easy\n")))
+    for i, player in players {
+      expect (replies[i] + receive(player)).ends_with("You leave the room.\n")
+    }
+
+    expect send("a", "join\n").ends_with(alone("Surt"))
+  })
+}
