@@ -128,19 +128,30 @@ def play_game(number, is_restless):
         player.quit()
 
 
-def play_computers(number, levels):
-    """Plays random steps against computer giants, while the referee judges each of their moves."""
+def play_computers(number, levels, handover=None):
+    """Plays random steps against computer giants, while the referee judges each of their moves.
+
+    `handover` is a round and a mover. Until that turn, Thrym is a person too.
+    """
     rng, person = random.Random(number), Player()
-    for command in [f"join solo-{number}", *(f"summon {level}" for level in levels), "start"]:
+    people = {"Surt": person, "Thrym": Player()} if handover else {"Surt": person}
+    for one in people.values():
+        one.ask(f"join solo-{number}")
+    for command in [*(f"summon {level}" for level in levels[len(people) - 1 :]), "start"]:
         person.ask(command)
     referee = Referee(GIANTS[: 1 + len(levels)], read_ground(person))
     heard = []
 
     while not referee.is_over():
         giant = referee.mover()
-        if giant == "Surt":
+        if (referee.round, giant) == handover:  # The referee isn't told, so nothing may change.
+            leaver = people.pop("Thrym")
+            assert leaver.ask(f"handover {levels[0]}")[-1] == "You leave the room."
+            leaver.quit()
+
+        if giant in people:
             moves = [rng.choice(referee.legal_steps() or [None])]
-            person.send(f"step {name(moves[0][0])} {moves[0][1]}" if moves[0] else "pass")
+            people[giant].send(f"step {name(moves[0][0])} {moves[0][1]}" if moves[0] else "pass")
         else:
             moves = referee.computer_moves(levels[GIANTS.index(giant) - 1])
 
@@ -237,6 +248,8 @@ def main():
             list(pool.map(play_game, range(48), [False] * 30 + [True] * 18))
         for number, levels in enumerate(["medium", "hard", "easy medium hard", "hard hard"]):
             play_computers(number, levels.split())
+        play_computers(4, ["medium"], handover=(3, "Surt"))
+        play_computers(5, ["hard", "easy"], handover=(6, "Thrym"))
         send_too_much()
         flood_a_room()
     with serving("--turn-time", "2s"):
