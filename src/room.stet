@@ -71,7 +71,7 @@ pub type Room {
   claim every pub method {
     (old @door).history.is_prefix_of(@door.history)
       and @door.history.size - (old @door).history.size == Int(has_newcomer(old @seats, @seats))
-      and every i in 0..@seats.size - 1 { (old @seats).has(@seats[i]) }
+      and every i in 0..@seats.size - 1 { was_seated(old @seats, @seats[i]) }
   }
 
   // Each new turn has the whole of its time.
@@ -85,8 +85,14 @@ spec fn is_same_turn(a: Game, b: Game) -> Bool {
   a.round() == b.round() and a.mover().giant == b.mover().giant
 }
 
+// A giant that a person hands over was there already.
+spec fn was_seated(before: [Seat], seat: Seat) -> Bool {
+  before.has(seat)
+    or (not seat.is_person() and any one in before { one.is_person() and one.giant == seat.giant })
+}
+
 spec fn has_newcomer(before: [Seat], after: [Seat]) -> Bool {
-  after.last() is some(seat) and not before.has(seat)
+  after.last() is some(seat) and not was_seated(before, seat)
 }
 
 spec fn is_turn_of(occupant: Occupant, seats: [Seat], game: Game) -> Bool {
@@ -223,6 +229,24 @@ pub fn Room.leave(edit self, guest: GuestId) {
 
 // The guest leaves, and their giant plays on as a computer giant.
 pub fn Room.hand_over(edit self, guest: GuestId, level: Level) fails Refusal {
+  claim succeeds == (old @game is not none)
+  claim if fails { identical(self, old self) }
+  claim identical(@door, old @door)
+
+  spec is_last = every seat in old @seats { seat.belongs_to(guest) or not seat.is_person() }
+  claim if succeeds and is_last { @seats.is_empty() and @game is none }
+
+  // No foot, earth or score changes, and nobody loses a turn or any of its time.
+  claim is_last or (identical(@game, old @game) and @turn_began == old @turn_began)
+
+  // The guest's seat becomes just what a summoned giant's would be, and no other changes.
+  claim if succeeds and not is_last {
+    @seats.size == (old @seats).size and every i, was in old @seats {
+      @seats[i]
+        == if was.belongs_to(guest) { Seat { ..was, occupant: :computer(level) } } else { was }
+    }
+  }
+
   if @game is none { fail Refusal.no_game }
 
   // Computer giants never play on by themselves.
