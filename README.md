@@ -41,7 +41,17 @@ They move by themselves, and stay for the next game. Plain `summon` means medium
 - **Medium** takes the step that leaves it the most points per storm, as `try` would show them.
 - **Hard** takes the step that leaves it the greatest lead per storm over its best rival.
 
-Each `summon` counts as one of the room's 10 joins. A person who joins a full room between games takes the seat of the giant that was summoned last. When the last person leaves, the computer giants go too.
+Each `summon` counts as one of the room's 10 joins. A person who joins a full room between games takes the seat of the computer giant that's last in joining order. When the last person leaves, the computer giants go too.
+
+## Going partway through a game
+
+`leave`, `quit` and a dropped connection all forfeit. To have the computer finish for you instead, type this, on your turn or off it:
+
+    handover hard
+
+The level is easy, medium or hard, and plain `handover` means medium. You leave the room, and your giant plays on as a computer giant, with its name, feet, footprints, score and place in the order. It can win, and stays seated after the game. A handover doesn't count as a join.
+
+If you're the room's last person, there's nobody to play on for, so the room empties and its game ends.
 
 ## What's proved
 
@@ -55,7 +65,8 @@ Each `summon` counts as one of the room's 10 joins. A person who joins a full ro
 - **Turns.** It's always the turn of a player who's still there. Everyone who stays has one turn in each round, and each round that's finished brings exactly one storm. Each round after the first is opened by the next player who's still there, in joining order, after the last opener, so nobody opens two running. The others follow in that order. A game ends after 12 rounds, or at once if only one player is left.
 - **A room** takes a step or a pass only from the player whose turn it is, never refuses their pass or legal step, and makes just that move in the game. A refused move or a `try` leaves the game as it was. The players in a game are just those who are seated, with one giant each. One who leaves takes only their own giant out, unless they're the last person, and then no computer giant or game remains.
 - **Computer giants** move only on their own turn, and a move does to the game just what a person's would. Their steps are legal. An easy giant passes only if it has no legal step. A medium or hard giant has no better move by its own measure, in the game as it stands when it moves, and passes only if every step is worse. Which of equally good steps it takes, and that easy's steps are equally likely, are only tested.
-- **Joins.** A room admits at most 10 joins in any 60 seconds, counting each summons. Within that limit, it refuses a person only if it has four people or is in a game. A join unseats nobody, except the latest computer giant in a full room. A dismissal unseats just the computer giant that it names, and only between games. A refused join, summons or dismissal leaves the room as it was.
+- **A handover** is accepted just when there's a game, whatever the count of joins, and doesn't add to that count. It makes that person's giant a computer giant of the level that they asked for, in the same seat, so all that's proved of computer giants holds for it. The other seats, the ground, feet, scores, turn and clock stay as they were. The exception is the last person's handover, after which no computer giant or game remains. A refused handover leaves the room as it was.
+- **Joins.** A room admits at most 10 joins in any 60 seconds, counting each summons. Within that limit, it refuses a person only if it has four people or is in a game. A join unseats nobody, except, in a full room, the computer giant that's last in joining order. A dismissal unseats just the computer giant that it names, and only between games. A refused join, summons or dismissal leaves the room as it was.
 - **Time.** When the timer looks at a room, it passes one turn if that turn is a person's and is overdue, and otherwise changes nothing. Each new turn restarts the clock. Looking around, a refused move and another player's leaving don't.
 
 ### Where the proofs stop
@@ -66,9 +77,9 @@ The claims take a few things from the code, so these are only tested: the square
 
 ## What's only tested
 
-Reading commands, getting each one to its sender's room, giving a room the time of each join, which refusal a join, a summons or a dismissal gets, the list of rooms, forgetting a room once it's empty, that each computer giant gets to think and how soon it moves, the maps and reports, announcing the final score and the winners, the first swells, noticing a dropped or silent connection, that the timer looks at every room, and players who act at the same moment.
+Reading commands, getting each one to its sender's room, giving a room the time of each join, which refusal a join, a summons, a dismissal or a handover gets, that someone who hands over is free to join again, the list of rooms, forgetting a room once it's empty, that each computer giant gets to think and how soon it moves, the maps and reports, announcing the final score and the winners, the first swells, noticing a dropped or silent connection, that the timer looks at every room, and players who act at the same moment.
 
-test/run.py plays 48 games against the built server, 30 at a time, with passes and departures in some. test/referee.py, a second version of the rules, is given only the first ground and the moves. The ground, depths, legal steps, turns, bathers, scores and winners that players are shown have to match its own. It also judges every move that computer giants make in four more games.
+test/run.py plays 48 games against the built server, 30 at a time, with passes and departures in some. test/referee.py, a second version of the rules, is given only the first ground and the moves. The ground, depths, legal steps, turns, bathers, scores and winners that players are shown have to match its own. It also judges every move that computer giants make in six more games, two of them with a handover.
 
 The same script starts 50 rooms together, each with three hard giants, and requires every move, and every answer to `rooms`, within a second. Computer giants think on all the machine's cores. The slowest move takes about 0.2 s on four cores, and about 0.6 s on one.
 
