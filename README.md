@@ -60,24 +60,26 @@ If you're the room's last person, there's nobody to play on for, so the room emp
 - **Lakes.** Each wet square is in exactly one lake. A lake is in one piece, and has all the water that touches it, so waters that meet are one lake.
 - **Bathers.** Each lake gets one group of every kind that it suits, and no other. A group takes just that lake's squares of its depth, and no square has two bathers. A lake is the best for a kind just when no lake has more room for them.
 - **Footprints** are never removed or given to another giant.
-- **Scores** start at 0, and only a storm changes one. It adds just the fares of the bathers in that giant's own footprints, doubled at a best lake, whoever shares the lake. The winners are the highest scorers who stayed.
-- **Legal steps.** The mover's step is accepted just when it keeps the rules of the stride, is wholly on the board and misses every standing foot. Feet alternate, beginning with the left. The steps worked out for `moves`, and the ground worked out for `try`, follow the same rules. So does the step worked out for the first-step hint, which keeps off the edge, and is g8 north whenever that's legal. That there always is such a step, and how the hint is written, are only tested.
-- **Turns.** It's always the turn of a player who's still there. Everyone who stays has one turn in each round, and each round that's finished brings exactly one storm. Each round after the first is opened by the next player who's still there, in joining order, after the last opener, so nobody opens two running. The others follow in that order. A game ends after 12 rounds, or at once if only one player is left.
-- **A room** takes a step or a pass only from the player whose turn it is, never refuses their pass or legal step, and makes just that move in the game. A refused move or a `try` leaves the game as it was. The players in a game are just those who are seated, with one giant each. One who leaves takes only their own giant out, unless they're the last person, and then no computer giant or game remains.
+- **Scores** start at 0, and only a storm changes one. It adds just the points for the bathers in that giant's own footprints, doubled at a best lake, whoever shares the lake. The winners are the highest scorers who stayed.
+- **Legal steps.** The mover's step is accepted just when it keeps the rules of the stride, is wholly on the board and misses every standing foot. Feet alternate, beginning with the left. `moves`, `try` and the first-step hint are worked out by the same rules. The hinted step keeps off the edge, and is g8 north whenever that's legal. It's only tested that there's always a step to hint at.
+- **Turns.** It's always the turn of a player who's still there. Everyone who stays has one turn in each round, and each round that's finished brings exactly one storm. Players take it in turns to open a round, in joining order and skipping any who have left, so nobody opens two running. The others follow in the same order. A game ends after 12 rounds, or at once if only one player is left.
+- **A room** takes a step or a pass only from the player whose turn it is, never refuses their pass or legal step, and makes just that move in the game. A refused move or a `try` leaves the game as it was. The players in a game are just those who are seated, with one giant each. One who leaves takes only their own giant out. But when the last person leaves or hands over, no computer giant or game remains.
 - **Computer giants** move only on their own turn, and a move does to the game just what a person's would. Their steps are legal. An easy giant passes only if it has no legal step. A medium or hard giant has no better move by its own measure, in the game as it stands when it moves, and passes only if every step is worse. Which of equally good steps it takes, and that easy's steps are equally likely, are only tested.
-- **A handover** is accepted just when there's a game, whatever the count of joins, and doesn't add to that count. It makes that person's giant a computer giant of the level that they asked for, in the same seat, so all that's proved of computer giants holds for it. The other seats, the ground, feet, scores, turn and clock stay as they were. The exception is the last person's handover, after which no computer giant or game remains. A refused handover leaves the room as it was.
+- **A handover** that reaches a room is accepted just when there's a game. It doesn't count as a join, and isn't refused for too many. Unless it's the last person's, it makes their giant a computer giant of the level that they asked for, in the same seat, so all that's proved of computer giants holds for it. The other seats, the ground, feet, scores, turn and clock stay as they were. A refused handover leaves the room as it was.
 - **Joins.** A room admits at most 10 joins in any 60 seconds, counting each summons. Within that limit, it refuses a person only if it has four people or is in a game. A join unseats nobody, except, in a full room, the computer giant that's last in joining order. A dismissal unseats just the computer giant that it names, and only between games. A refused join, summons or dismissal leaves the room as it was.
 - **Time.** When the timer looks at a room, it passes one turn if that turn is a person's and is overdue, and otherwise changes nothing. Each new turn restarts the clock. Looking around, a refused move and another player's leaving don't.
 
 ### Where the proofs stop
 
-They cover one room and its game, and calls that return. They don't rule out a panic, and they say nothing of the text that players type or see.
+They cover one room and its game, once a command has reached that room. They don't rule out a crash or a hang, and they say nothing of the text that players type or see.
 
-The claims take a few things from the code, so these are only tested: the squares' names, rows, columns and edges, and each bather's fare and the room that they need.
+They stop just short of a game's result. A room is proved to end its game at the right moment. But it's only tested that the room carries out the very last move or departure correctly, and so gives the right final score and winners. That goes for computer giants' moves and time-outs too.
+
+The proofs take a few things on trust, so these are only tested: the squares' names, rows, columns and edges, the points that each bather brings, and how many squares each kind needs.
 
 ## What's only tested
 
-Reading commands, getting each one to its sender's room, giving a room the time of each join, which refusal a join, a summons, a dismissal or a handover gets, that someone who hands over is free to join again, the list of rooms, forgetting a room once it's empty, that each computer giant gets to think and how soon it moves, the maps and reports, announcing the final score and the winners, the first swells, noticing a dropped or silent connection, that the timer looks at every room, and players who act at the same moment.
+Reading commands, getting each one to its sender's room, giving a room the time of each join, which refusal a join, a summons, a dismissal or a handover gets, that someone who hands over is free to join again, the list of rooms, forgetting a room once it's empty, that each computer giant gets to think and how soon it moves, the maps and reports, announcing the final score and the winners, the first swells, noticing a dropped or silent connection, that the timer looks at every room and allows the time that was set, and players who act at the same moment.
 
 test/run.py plays 48 games against the built server, 30 at a time, with passes and departures in some. test/referee.py, a second version of the rules, is given only the first ground and the moves. The ground, depths, legal steps, turns, bathers, scores and winners that players are shown have to match its own. It also judges every move that computer giants make in six more games, two of them with a handover.
 
