@@ -43,3 +43,49 @@ The prover did refuse four other slips: a handover that keeps the person seated,
 - 3,000 games on one pair of connections, and 20,000 rooms abandoned in mid-game to a hard giant. Memory stayed at about 4 MB. With nearly 15,000 rooms, `rooms` took 6 ms.
 - Shutdowns during a game, which name no false winner, and odd values of `--turn-time`.
 - In simulation, a game that starts and ends at once still restarts the hour of silence.
+
+## 2027-01-08, a second review, at e7ac4a1
+
+I found no bug of a new kind, but the one above is wider than it says.
+
+### Bug: a hang-up can also lose a game's last move, and it needs nobody else to be moving
+
+**Input.** Surt and Thrym join a room and start. Surt types `step g8 north`, and both pass until the game's last turn, which is Surt's. Surt's client hasn't read Thrym's last two passes. Thrym does nothing more. Then, over loopback with TCP_NODELAY:
+
+    surt.sendall(b"score\n")
+    # a random pause of up to 0.2 ms
+    surt.sendall(b"pass\n")
+    surt.close()
+
+**Right answer.** Thrym sees the pass, storm 12 and `Game over: Surt wins!`, or a shared win if the swells left Surt no points. The whole line was sent on Surt's turn, before the close, and by rule 8 in NOTES.md such a pass is accepted.
+
+**What it did.** In 45 of 1,000 tries on the built server, Thrym saw `Surt leaves.` and `Game over: Thrym wins!`, without ever having stepped. Without the `score`, it was 0 of 300.
+
+- With `handover` for that pass, on Surt's turn in round 3, Surt forfeited in 59 of 1,000.
+- **This form failed every time, so it should suit a test.** Surt reads everything up to the prompt, sends `b"rules\n" * 35 + b"handover\n"` in one write, and closes. That forfeited in 100 of 100, and so did the same with the game's last `pass`. With 34 `rules`, neither ever did.
+
+As before, a script will meet this far sooner than a typist.
+
+### For the owner to decide
+
+I saw each of these on the built server.
+
+1. **A leader who has made all 12 moves can still lose by going.** Thrym led 88 to 0, took their turn in round 12, and typed `quit` while Surt had the last turn. That gave `Score: Surt 0, Thrym 88 (left)` and `Game over: Surt wins!`, with no warning. The loser can sit out five minutes in hope of it.
+2. **A last command with no newline is dropped without a word.** So `handover` with no newline, and then the end of input, forfeits.
+3. **A stranger can hide every room from `rooms`.** It lists the first 50 by name, so 50 connections in rooms `-0` to `-49` push all ordinary names into `and N more`. Joining by name isn't affected.
+4. **A newcomer can be sent in a circle.** The greeting leads to the room `plain`, and README.md leads to `fen`. With a game in each, `join` and `join fen` both end with `Join another, as in: join fen.`
+
+### Seen only in a test: `rooms` runs out of memory at about 53,000 waiting rooms
+
+In a scratch test, I ran the hall's `rooms` command under a connection's own limits, with 20-letter room names. It worked with 52,000 rooms, and went over the 4 MiB limit with 53,000. On a server, that should end the asker's connection, and so forfeit their game. I don't count it as a bug, since the built server admitted only 14,936 connections here. By the listener's documentation, 53,000 need about 26 GiB and 71,000 file descriptors.
+
+### Tried, with no fault found
+
+- 150 games, in 50 different seatings left by leaving and rejoining. At each of 4,867 steps, the whole text of `map`, `ground`, `lakes` and `try` matched text drawn from test/referee.py's state, with makers' marks, feet, puddles and forecasts. So did the final scores and winners. Digging or piling on one square took the ground to -18 and +30, and water to 25 deep.
+- Every foot near an edge or a corner: on an empty board, a giant always has at least three next steps.
+- 12,480 first steps of an easy giant, which were evenly spread over all 624.
+- 14,935 games at once, each with three easy giants and a person who timed out twice. Every room had just two time-outs and two storms. The server used under 300 MB, and answered an onlooker within 5 ms.
+- Up to 50 connections flooding endless lines, blank lines, `moves` or `try`. Another room's hard giants still moved within 0.1 s.
+- A player who stops reading in mid-game. The others' clocks kept time, and the player was dropped after a minute.
+- The server suspended for over three turns' time. Steps that were sent in time were all taken.
+- Typing a byte at a time, closing only the sending side after 3,000 commands, input after `quit`, and web posts with URLs of up to 2 MB that arrive in pieces.
