@@ -8,17 +8,19 @@ import subprocess
 import time
 from concurrent.futures import ThreadPoolExecutor
 from contextlib import contextmanager
-from itertools import zip_longest
+from itertools import count, zip_longest
 
 from referee import SIDE, WAYS, Referee, flood, name
 
 PORT = int(os.environ["PORT"])
 GIANTS = ["Surt", "Thrym", "Wade", "Ymir"]
+duels = count()
 
 
 class Player:
     def __init__(self):
         self.socket = socket.create_connection(("127.0.0.1", PORT), timeout=60)
+        self.socket.setsockopt(socket.IPPROTO_TCP, socket.TCP_NODELAY, 1)
         self.lines = self.socket.makefile("r")
         self.read_until("Welcome")
 
@@ -46,6 +48,11 @@ class Player:
     def quit(self):
         self.send("quit")
         self.read_until("Goodbye.")
+        self.hang_up()
+
+    def hang_up(self, last_words=""):
+        """Sends them in one write, and closes without reading."""
+        self.socket.sendall(last_words.encode())
         self.lines.close()
         self.socket.close()
 
@@ -229,6 +236,81 @@ def flood_a_room():
     stranger.quit()
 
 
+def start_duel():
+    room, surt, thrym = f"duel-{next(duels)}", Player(), Player()
+    for player in surt, thrym:
+        player.ask(f"join {room}")
+    surt.ask("start")
+    thrym.ask("")
+    return surt, thrym
+
+
+def pass_turns(surt, thrym, turns):
+    """Counts the game's turns from 0. Only the mover reads what has been said."""
+    for turn in turns:
+        (surt if turn % 4 in (0, 3) else thrym).ask("pass")
+
+
+def hang_up_in_round_3(last_words):
+    """Returns Thrym, who has yet to read what came of Surt's last words."""
+    surt, thrym = start_duel()
+    pass_turns(surt, thrym, range(4))
+    thrym.ask("")
+    surt.hang_up(last_words)
+    return thrym
+
+
+def hang_up_after_handing_over():
+    for times in 35, 500:
+        thrym = hang_up_in_round_3("rules\n" * times + "handover hard\n")
+        heard = thrym.read_until(("Surt stamps", "Surt leaves."))
+        assert heard[:-1] == ["Surt (hard computer) takes over."], heard
+        assert heard[-1].startswith("Surt stamps") and "Surt leaves." not in thrym.ask("")
+        thrym.quit()
+
+
+def hang_up_without_handing_over():
+    for last_words in "handover", "quit\nhandover\n":
+        thrym = hang_up_in_round_3(last_words)
+        assert thrym.read_until("Surt") == ["Surt leaves."]
+        assert "Game over: Thrym wins!" in thrym.ask("")
+        thrym.quit()
+
+
+def hang_up_after_the_last_move():
+    while True:  # until the swells leave g8 worth what it is on level ground
+        surt, thrym = start_duel()
+        if Referee(GIANTS[:2], read_ground(surt)).merit("medium", ((6, 7), "north")) == 4:
+            break
+        surt.quit()
+        thrym.quit()
+
+    surt.ask("step g8 north")
+    pass_turns(surt, thrym, range(1, 23))
+    surt.hang_up("rules\n" * 500 + "pass\n")
+    heard = thrym.read_until("Surt leaves.")
+    assert [line for line in heard if re.match("Surt|Storm|Score|Game|Here", line)] == [
+        "Surt stands still.",
+        "Storm 12 of 12: Surt +4, Thrym +0",
+        "Score: Surt 48, Thrym 0",
+        "Game over: Surt wins!",
+        "Here: Surt, Thrym. Type start to play.",
+        "Surt leaves.",
+    ], heard
+    thrym.quit()
+
+
+def hang_up_as_a_rival_passes():
+    surt, thrym = start_duel()
+    pass_turns(surt, thrym, range(4))
+    surt.send("pass")
+    thrym.hang_up("handover\n")
+    heard = surt.read_until(("Thrym stamps", "Thrym leaves."))
+    assert {"Surt stands still.", "Thrym (medium computer) takes over."} <= set(heard), heard
+    assert heard[-1].startswith("Thrym stamps")
+    surt.quit()
+
+
 @contextmanager
 def serving(*options):
     command = [os.environ["PROGRAM"], "--listen", f"127.0.0.1:{PORT}", *options]
@@ -252,6 +334,12 @@ def main():
         play_computers(5, ["hard", "easy"], handover=(6, "Thrym"))
         send_too_much()
         flood_a_room()
+        for _ in range(20):
+            hang_up_after_handing_over()
+            hang_up_without_handing_over()
+            hang_up_after_the_last_move()
+        for _ in range(300):
+            hang_up_as_a_rival_passes()
     with serving("--turn-time", "2s"):
         crowd_with_hard_giants()
 
