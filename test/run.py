@@ -1,9 +1,11 @@
 #!/usr/bin/env python3
 """Drives the built server over real sockets. PROGRAM is its path, and PORT is a free port."""
+import fcntl
 import os
 import random
 import re
 import socket
+import struct
 import subprocess
 import time
 from concurrent.futures import ThreadPoolExecutor
@@ -14,6 +16,7 @@ from referee import SIDE, WAYS, Referee, flood, name
 
 PORT = int(os.environ["PORT"])
 GIANTS = ["Surt", "Thrym", "Wade", "Ymir"]
+SIOCOUTQNSD = 0x894B  # asks Linux how much a socket has yet to send
 duels = count()
 
 
@@ -311,6 +314,71 @@ def hang_up_as_a_rival_passes():
     surt.quit()
 
 
+def draw_last_words(rng, room):
+    """Commands that a rival would notice, among others with long, short or no replies."""
+    orders = ["start", "start", "pass", "summon easy", "dismiss Wade", "handover easy", "leave"]
+    orders += [f"join {room}"] * 2
+    filler = ["rules", "help", "map", "dance", "", "x" * 300]
+    words = ""
+    for _ in range(rng.randrange(8)):
+        line = rng.choice(filler) + "\n"
+        words += line * (rng.choice([0, 10, 300, 6000]) // len(line))
+        words += "quit" if rng.random() < 0.05 else rng.choice(orders)
+        words += rng.choice(["\n", "\r\n"])
+    return words + rng.choice(["", *orders])
+
+
+def is_news(line):
+    """Leaves out what depends on the swells, or on how soon a computer giant moves."""
+    return re.search("joins|leaves|takes over|stands still|^Here|^The giants|^Game over", line)
+
+
+def say_last_words(number, way):
+    """Returns the rival of someone who sent their last words, and then went in this way."""
+    rng, room, rival = random.Random(number), f"{way}-{number}", Player()
+    words = draw_last_words(rng, room)
+    if rng.random() < 0.7:
+        player = Player()
+        player.ask(f"join {room}")
+        rival.ask(f"join {room}")
+        if rng.random() < 0.5:
+            player.ask("")  # With nothing unread, a close isn't a reset.
+        leaver = player.socket
+        player.lines.close()
+    else:  # They don't even wait for the greeting.
+        rival.ask(f"join {room}")
+        leaver = socket.create_connection(("127.0.0.1", PORT), timeout=60)
+        words = f"join {room}\n{words}"
+
+    with leaver:
+        leaver.sendall(words.encode())
+        while fcntl.ioctl(leaver, SIOCOUTQNSD, bytes(4)) != bytes(4):
+            time.sleep(0.001)
+        if way == "stay":
+            leaver.shutdown(socket.SHUT_WR)
+            while leaver.recv(1 << 20):
+                pass
+        elif way == "linger":
+            time.sleep(0.02)
+        elif way == "reset":
+            leaver.setsockopt(socket.SOL_SOCKET, socket.SO_LINGER, struct.pack("ii", 1, 0))
+    return rival
+
+
+def hang_up_in_every_way(number):
+    """However someone hangs up, their rival hears the same as if they had read every reply."""
+    rival = say_last_words(number, "stay")
+    expected = list(filter(is_news, rival.ask("")))
+    rival.quit()
+    for way in "close", "linger", "reset":
+        rival = say_last_words(number, way)
+        heard, deadline = [], time.monotonic() + 10
+        while len(heard) < len(expected) and time.monotonic() < deadline:
+            heard += filter(is_news, rival.ask(""))
+        assert heard == expected, f"draw {number}, {way}: {heard}, and not {expected}"
+        rival.quit()
+
+
 @contextmanager
 def serving(*options):
     command = [os.environ["PROGRAM"], "--listen", f"127.0.0.1:{PORT}", *options]
@@ -338,8 +406,9 @@ def main():
             hang_up_after_handing_over()
             hang_up_without_handing_over()
             hang_up_after_the_last_move()
-        for _ in range(300):
+        for number in range(300):
             hang_up_as_a_rival_passes()
+            hang_up_in_every_way(number)
     with serving("--turn-time", "2s"):
         crowd_with_hard_giants()
 
