@@ -10,7 +10,7 @@
 4. Bathers only go to lakes that suit them, and to water of the right depth.
 5. A giant alternates left and right feet, and nobody moves out of turn.
 6. A step that's refused, or only tried, changes nothing.
-7. Nobody can hold up my game by leaving or going silent, even partway through a line.
+7. Nobody can hold up my game by leaving, hanging up or going silent, even partway through a line.
 8. Everyone who stays has one turn in each round, and a pass or a legal step on that turn is accepted.
 9. Each finished round brings exactly one storm, and only a storm changes a score.
 10. Nobody opens two rounds running.
@@ -21,6 +21,7 @@
 15. Handing over moves no foot or earth, changes no score, and costs nobody a turn.
 16. The giant that I hand over plays just as a summoned one of its level would in its place.
 17. A refused handover changes nothing.
+18. Every whole line that reaches the server before I hang up is obeyed as if I'd stayed to read the replies.
 
 ## Other rules
 - Players get the giants Surt, Thrym, Wade and Ymir, whichever is the first that's free.
@@ -40,6 +41,7 @@
 - However a game ends, those who stayed get the final `Score:` line once, with leavers marked, before `Game over:`.
 - Commands ignore case. A mistyped line, or one of over 256 bytes, gets a reply that begins `Sorry:`, and the connection stays open.
 - A connection is closed after an hour of silence outside a game, after a minute without reading, or when it falls 128 KiB behind. The hour runs from its last whole line or the end of its last game, whichever is later.
+- A hang-up counts only once the whole lines before it have been obeyed. Lines after `quit` are ignored, and so is a last line with no line end. Someone who closes just their sending side still gets the replies, and if they don't read for a minute, the rest of their lines are obeyed without any.
 - An unfinished line counts as silence, however long it is. In a game it never closes the connection, and the turn timer passes the turn as usual. Once finished, it's obeyed whole, as things then stand.
 - `rooms` lists the first 50 rooms that have fewer than four people and no game, even one that has had its 10 joins, and counts the rest. A room with computer giants shows as `fen: 1 waiting, 3 computer`.
 - Between games, anyone seated may `summon` or `dismiss` a computer giant. It gets the first free name, comes last in joining order, and stays from game to game. Only its `joins.` or `takes over.` line and the `Here:` line mark it, as in `Thrym (hard computer)`.

@@ -25,6 +25,8 @@ Everyone steps once in each of 12 rounds, and a storm ends each round. Paddlers,
 
 Type `rules` for [the full rules](src/rules.txt), and `help` for the commands. `join ROOM` lets several games run at once. A turn is passed after five minutes, which `--turn-time 90s` changes. Games are kept in memory only, and anyone who can reach the port can play.
 
+A command needs its line end, and only the reply shows that it arrived. Every whole line that reaches the server before you hang up is obeyed, whether or not you read the replies.
+
 Rooms aren't private. Anyone can list those that are waiting, take a free seat and start the game. So that a stranger can't flood you, a room admits at most 10 joins in any 60 seconds.
 
 ## Playing alone
@@ -79,9 +81,11 @@ The proofs take a few things on trust, so these are only tested: the squares' na
 
 ## What's only tested
 
-Reading commands, getting each one to its sender's room, giving a room the time of each join, which refusal a join, a summons, a dismissal or a handover gets, that someone who hands over is free to join again, the list of rooms, forgetting a room once it's empty, that each computer giant gets to think and how soon it moves, the maps and reports, announcing the final score and the winners, the first swells, noticing a dropped or silent connection, that the timer looks at every room and allows the time that was set, and players who act at the same moment.
+Reading commands, getting each one to its sender's room, giving a room the time of each join, which refusal a join, a summons, a dismissal or a handover gets, that someone who hands over is free to join again, the list of rooms, forgetting a room once it's empty, that each computer giant gets to think and how soon it moves, the maps and reports, announcing the final score and the winners, the first swells, noticing a dropped or silent connection, obeying the lines that came before a hang-up, that the timer looks at every room and allows the time that was set, and players who act at the same moment.
 
 test/run.py plays 48 games against the built server, 30 at a time, with passes and departures in some. test/referee.py, a second version of the rules, is given only the first ground and the moves. The ground, depths, legal steps, turns, bathers, scores and winners that players are shown have to match its own. It also judges every move that computer giants make in six more games, two of them with a handover.
+
+It also has players send drawn lines and hang up in several ways, and their rivals have to hear the same as if every reply had been read. That relies on the system keeping a connection's input after a reset, as Linux does.
 
 The same script starts 50 rooms together, each with three hard giants, and requires every move, and every answer to `rooms`, within a second. Computer giants think on all the machine's cores. The slowest move takes about 0.2 s on four cores, and about 0.6 s on one.
 

@@ -1,4 +1,5 @@
 // These tests run the real main on a simulated network and clock.
+import net
 import tasks
 import server/scenarios { checkpoint, close, send_sigterm, wait, write_bytes }
 
@@ -729,5 +730,23 @@ test "when everyone hands over at once, no room is left" with scenarios {
     }
 
     expect send("a", "join\n").ends_with(alone("Surt"))
+  })
+}
+
+test "a player who doesn't read for a minute is dropped, but is obeyed if they had hung up"
+    with scenarios {
+  has_hung_up = each(false, true)
+  with_server(() => {
+    _ = send("a", "join\n")
+    deaf = net.connect("127.0.0.1", 8090)
+    deaf.add("join\nstart\n" + "rules\n".repeat(500) + "handover\n")
+    if has_hung_up { Net.shutdown(deaf) }
+    _ = receive("a")
+    wait(55s)
+    expect receive("a") == ""
+    wait(10s)
+    expect receive("a").lines()[0]
+      == if has_hung_up { "Thrym (medium computer) takes over." } else { "Thrym leaves." }
+    Net.close(deaf)
   })
 }

@@ -9,6 +9,7 @@ import ./room { GuestId, Refusal }
 import ./stance { Misstep }
 
 const max_line_size = 256
+const max_batch_size = 64 << 10
 const max_silence = 60m  // People wait for their friends to arrive.
 
 const greeting = """
@@ -44,13 +45,32 @@ fn Silence.time_left(edit self, is_playing: Bool) -> Duration {
   if is_playing { forever } else { @began + max_silence - Clock.monotonic() }
 }
 
+// Output that's waiting to share a write. A guest's lines are still obeyed after they hang up, so
+// this stands in for `Connection.send`, after whose failure a connection gives no more lines.
+type Output { batch: Text, is_cut_off: Bool = false }
+
+fn Output.flush(edit self, socket: net.Conn) fails listener.EndReason {
+  batch = replace(edit @batch, "")
+  if @is_cut_off or batch.is_empty() { return }
+  (outcome, _) = net.write_counted(socket, batch, options.write_timeout)
+  @is_cut_off = outcome is not :sent
+
+  // A guest who has stopped reading is dropped, unless they've closed their sending side.
+  if outcome is :timed_out and not has_hung_up(socket) { fail listener.EndReason.aborted }
+}
+
+fn has_hung_up(socket: net.Conn) -> Bool {
+  tasks.limit_waits(1ms, () => Net.wait_for_close(socket)) is :closed
+}
+
 pub fn handle_connection(edit connection: listener.Connection) {
   visit = Visit { guest: shared_state.change(Shared, (state, _) => state.admit()) }
-  connection.send(greeting)
-  var silence = Silence(), is_too_long = false
+  var output = Output { batch: greeting }, silence = Silence(), is_too_long = false
   loop {
     outbox = shared_state.change(Shared, (state, _) => state.take_outbox(visit.guest))
-    connection.send(outbox.text)
+    output.batch.add(outbox.text)
+    can_wait = connection.buffered().has('\n') and output.batch.size < max_batch_size
+    if outbox.is_last or not can_wait { output.flush(connection.socket) }
     if outbox.is_last { return }
 
     is_playing = shared_state.read(Shared, state => state.is_playing(visit.guest))
