@@ -1,7 +1,7 @@
 // These tests run the real main on a simulated network and clock.
 import net
 import tasks
-import server/scenarios { checkpoint, close, send_sigterm, wait, write_bytes }
+import server/scenarios { checkpoint, close, send_sigterm, wait, write_bytes, write_bytes_until }
 
 fn with_server(scenario: fn()) {
   scenarios.run(main, settings: ["--listen", "127.0.0.1:8090"], scenario)
@@ -748,5 +748,33 @@ test "a player who doesn't read for a minute is dropped, but is obeyed if they h
     expect receive("a").lines()[0]
       == if has_hung_up { "Thrym (medium computer) takes over." } else { "Thrym leaves." }
     Net.close(deaf)
+  })
+}
+
+type Going = leaves | quits | hangs_up | stops_reading
+
+test "however a player goes after their last turn, the computer takes over" with scenarios {
+  going = each(Going.all)
+  with_server(() => {
+    start_game(["a", "b"])
+    for turn in 0..23 {
+      _ = send(if turn % 4 is 0 | 3 { "a" } else { "b" }, "pass\n")
+    }
+
+    _ = receive("a")
+    match going {
+      :leaves => expect send("b", "leave\n") == "You leave the room.\n"
+      :quits => expect send("b", "quit\n") == "Goodbye.\n"
+      :hangs_up => close("b")
+      :stops_reading => {
+        _ = write_bytes_until("b", "rules\n".repeat(500), 1s, _ => true)
+        wait(65s)
+      }
+    }
+
+    expect receive("a") == "Thrym (medium computer) takes over.\n"
+    seen = send("a", "pass\n")
+    expect seen.contains("Storm 12 of 12") and seen.contains("Score: Surt 0, Thrym 0\n")
+    expect seen.ends_with("Here: Surt, Thrym (medium computer). Type start to play.\n")
   })
 }

@@ -219,3 +219,67 @@ test "a giant that's handed over keeps its feet and score, can win, and stays se
   room.dismiss(:surt)
   expect room.heard_by(1)[0] == "Surt leaves."
 }
+
+// Each mover passes until it's this giant's turn in this round.
+fn Room.pass_until(edit self, round: Int, giant: Giant) {
+  while @game is some(game) and (game.round(), game.mover().giant) != (round, giant) {
+    @play(Int(game.mover().giant), :pass)
+  }
+}
+
+// The last to join has stepped to g8 north in round 1, and is about to open round 12.
+fn before_last_round(count: Int) -> Room {
+  var room = level_room(count)
+  room.pass_until(1, Giant.all[count - 1])
+  room.play(count - 1, :step(at("g8"), :north))
+  room.pass_until(12, Giant.all[count - 1])
+  _ = room.take_messages()
+  room
+}
+
+fn is_result(line: Str) -> Bool { is_news(line) or line.starts_with("Here") }
+
+test "a leader who goes after their last turn still wins" {
+  var room = before_last_round(2)
+  if each(true, false) {
+    room.play(1, :pass)
+  } else {
+    room.pass_if_overdue(Clock.monotonic() + 1s, 1s)
+  }
+
+  _ = room.take_messages()
+  room.leave(1)
+  expect room.heard_by(0) == ["Thrym (medium computer) takes over."]
+  room.play(0, :pass)
+  expect room.heard_by(1) == ["You leave the room."]
+  expect room.heard_by(0).filter(is_result) == [
+    "Storm 12 of 12: Surt +0, Thrym +4",
+    "Score: Surt 0, Thrym 48",
+    "Game over: Thrym wins!",
+    "Here: Surt, Thrym (medium computer). Type start to play.",
+  ]
+}
+
+test "a leader who goes during their last turn forfeits" {
+  var room = before_last_round(2)
+  room.leave(1)
+  expect room.heard_by(0).filter(is_news)
+    == ["Thrym leaves.", "Score: Surt 0, Thrym 44 (left)", "Game over: Surt wins!"]
+}
+
+test "of two who go in the last round, the one who has yet to move forfeits" {
+  var room = before_last_round(3)
+  room.play(2, :pass)
+  _ = room.take_messages()
+  room.leave(2)
+  room.leave(1)
+  expect room.heard_by(0) == ["Wade (medium computer) takes over.", "Thrym leaves."]
+  _ = room.take_messages()
+  room.play(0, :pass)
+  expect room.heard_by(0).filter(is_result) == [
+    "Storm 12 of 12: Surt +0, Thrym +0, Wade +4",
+    "Score: Surt 0, Thrym 0 (left), Wade 48",
+    "Game over: Wade wins!",
+    "Here: Surt, Wade (medium computer). Type start to play.",
+  ]
+}
