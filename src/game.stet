@@ -82,6 +82,13 @@ pub fn Game.is_over(self) -> Bool {
 
 pub fn Game.mover(self) -> read Player { @players[@turn.mover] }
 
+// This giant is still there, and has no move left to make in round 12.
+pub spec fn Game.is_done_with(self, giant: Giant) -> Bool {
+  @round() == 12 and any i, player in @players {
+    player.giant == giant and not player.has_left and not turns.is_due(@players, @turn, i)
+  }
+}
+
 // Returns the highest scorers among those who stayed.
 pub fn Game.winners(self) -> List<Giant> {
   claim every giant: Giant {

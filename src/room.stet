@@ -67,6 +67,17 @@ pub type Room {
   // The giants who are still in the game are just those who have a seat.
   claim if @game is some(game) { not game.is_over() and are_players(@seats, game) }
 
+  // So whoever has had their last turn can still win, unless the room has emptied.
+  claim every pub method {
+    if old @game is some(was) and not @seats.is_empty() {
+      every giant: Giant {
+        if was.is_done_with(giant) {
+          any seat in @seats { seat.giant == giant }
+        }
+      }
+    }
+  }
+
   // Nobody gets a seat without being counted at the door, and the door forgets nobody.
   claim every pub method {
     (old @door).history.is_prefix_of(@door.history)

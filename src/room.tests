@@ -283,3 +283,32 @@ test "of two who go in the last round, the one who has yet to move forfeits" {
     "Here: Surt, Wade (medium computer). Type start to play.",
   ]
 }
+
+test "going costs nothing once a player has had their last turn, and forfeits until then" {
+  count = each(2..5)
+  (leaver, dropout) = (each(0..count), each(0..count))
+  var room = level_room(count), turns_had = 0
+  room.play(0, :step(at("g8"), :north))
+
+  // An earlier departure changes who opens round 12.
+  if dropout != leaver and count > 2 { room.leave(dropout) }
+  if leaver == 0 { turns_had += 1 }
+
+  while room.game is some(game) {
+    var after = copy room
+    _ = after.take_messages()
+    after.leave(leaver)
+    title = Giant.all[leaver].title
+    if turns_had == 12 {
+      expect after.game == game and after.turn_began == room.turn_began
+      expect after.heard_by(Int(game.mover().giant)) == ["{title} (medium computer) takes over."]
+    } else {
+      expect after.seats.all(seat => seat.giant.title != title)
+    }
+
+    mover = Int(game.mover().giant)
+    room.play(mover, :pass)
+    _ = room.take_messages()
+    if mover == leaver { turns_had += 1 }
+  }
+}
