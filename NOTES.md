@@ -22,6 +22,7 @@
 16. The giant that I hand over plays just as a summoned one of its level would in its place.
 17. A refused handover changes nothing.
 18. Every whole line that reaches the server before I hang up is obeyed as if I'd stayed to read the replies.
+19. Once I've had my last turn, going costs me neither points nor the win, so long as a person stays.
 
 ## Other rules
 - Players get the giants Surt, Thrym, Wade and Ymir, whichever is the first that's free.
@@ -36,8 +37,9 @@
 - A lake is named after its first square in reading order. Water outside any footprint counts toward a lake's size, but its bathers score for nobody.
 - Anyone in a room may start its game, and nobody can join until it ends. The players then keep their seats, and can start another.
 - A room admits at most 10 joins in any 60 seconds, from all connections together, counting the one that made it and each `summon`. A join stops counting once it's over 60 seconds old. A refused join doesn't count, and nobody else hears of it. Every other refusal of a join comes first. A room that empties forgets its count.
-- A player who leaves is skipped and can't win, though their footprints stay and still score. When only one player is left, that player wins at once, and the unfinished round has no storm. Players who tie share the win.
-- A dropped connection forfeits, just as leaving does, and nothing outlives a restart.
+- Once a player's turn in round 12 is over, by a step, a pass or a time-out, and until the game ends, `leave`, `quit` and a connection that either side closes all do what plain `handover` does. After `quit` they see just `Goodbye.`
+- A player who leaves any earlier, even during that turn, forfeits. They're skipped and can't win, though their footprints stay and still score. When only one player is left, that player wins at once, and the unfinished round has no storm. Players who tie share the win.
+- A dropped connection counts just as leaving does, and nothing outlives a restart.
 - However a game ends, those who stayed get the final `Score:` line once, with leavers marked, before `Game over:`.
 - Commands ignore case. A mistyped line, or one of over 256 bytes, gets a reply that begins `Sorry:`, and the connection stays open.
 - A connection is closed after an hour of silence outside a game, after a minute without reading, or when it falls 128 KiB behind. The hour runs from its last whole line or the end of its last game, whichever is later.

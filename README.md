@@ -47,13 +47,15 @@ Each `summon` counts as one of the room's 10 joins. A person who joins a full ro
 
 ## Going partway through a game
 
-`leave`, `quit` and a dropped connection all forfeit. To have the computer finish for you instead, type this, on your turn or off it:
+Until your turn in round 12 is over, `leave`, `quit` and a dropped connection all forfeit. To have the computer finish for you instead, type this, on your turn or off it:
 
     handover hard
 
 The level is easy, medium or hard, and plain `handover` means medium. You leave the room, and your giant plays on as a computer giant, with its name, feet, footprints, score and place in the order. It can win, and stays seated after the game. A handover doesn't count as a join.
 
-If you're the room's last person, there's nobody to play on for, so the room empties and its game ends.
+Once you've had your last turn, going forfeits nothing. `leave`, `quit` and a dropped connection then do just what plain `handover` does, so your giant gets the last storm and can win.
+
+If you're the room's last person, in any round, there's nobody to play on for, so the room empties and its game ends.
 
 ## What's proved
 
@@ -65,9 +67,10 @@ If you're the room's last person, there's nobody to play on for, so the room emp
 - **Scores** start at 0, and only a storm changes one. It adds just the points for the bathers in that giant's own footprints, doubled at a best lake, whoever shares the lake. The winners are the highest scorers who stayed.
 - **Legal steps.** The mover's step is accepted just when it keeps the rules of the stride, is wholly on the board and misses every standing foot. Feet alternate, beginning with the left. `moves`, `try` and the first-step hint are worked out by the same rules. The hinted step keeps off the edge, and is g8 north whenever that's legal. It's only tested that there's always a step to hint at.
 - **Turns.** It's always the turn of a player who's still there. Everyone who stays has one turn in each round, and each round that's finished brings exactly one storm. Players take it in turns to open a round, in joining order and skipping any who have left, so nobody opens two running. The others follow in the same order. A game ends after 12 rounds, or at once if only one player is left.
-- **A room** takes a step or a pass only from the player whose turn it is, never refuses their pass or legal step, and makes just that move in the game. A refused move or a `try` leaves the game as it was. The players in a game are just those who are seated, with one giant each. One who leaves takes only their own giant out. But when the last person leaves or hands over, no computer giant or game remains.
+- **A room** takes a step or a pass only from the player whose turn it is, never refuses their pass or legal step, and makes just that move in the game. A refused move or a `try` leaves the game as it was. The players in a game are just those who are seated, with one giant each. One who leaves before their last turn is over takes only their own giant out. But when the last person leaves or hands over, no computer giant or game remains.
 - **Computer giants** move only on their own turn, and a move does to the game just what a person's would. Their steps are legal. An easy giant passes only if it has no legal step. A medium or hard giant has no better move by its own measure, in the game as it stands when it moves, and passes only if every step is worse. Which of equally good steps it takes, and that easy's steps are equally likely, are only tested.
 - **A handover** that reaches a room is accepted just when there's a game. It doesn't count as a join, and isn't refused for too many. Unless it's the last person's, it makes their giant a computer giant of the level that they asked for, in the same seat, so all that's proved of computer giants holds for it. The other seats, the ground, feet, scores, turn and clock stay as they were. A refused handover leaves the room as it was.
+- **Going after your last turn** does just what a plain handover does, once it reaches a room. Nothing that a room does puts your giant out of that game, so long as a person stays.
 - **Joins.** A room admits at most 10 joins in any 60 seconds, counting each summons. Within that limit, it refuses a person only if it has four people or is in a game. A join unseats nobody, except, in a full room, the computer giant that's last in joining order. A dismissal unseats just the computer giant that it names, and only between games. A refused join, summons or dismissal leaves the room as it was.
 - **Time.** When the timer looks at a room, it passes one turn if that turn is a person's and is overdue, and otherwise changes nothing. Each new turn restarts the clock. Looking around, a refused move and another player's leaving don't.
 

@@ -22,8 +22,8 @@ pub const help = """
   lakes              show who would bathe, and who would score
   score              show the score, and whose turn it is
   handover [LEVEL]   leave, and let the computer play on: easy, medium or hard
-  leave              leave your room, and give up any game
-  quit               disconnect
+  leave              leave your room, and forfeit unless you've had your last turn
+  quit               leave in the same way, and disconnect
 
   """
 

@@ -89,6 +89,13 @@ pub spec fn Game.is_done_with(self, giant: Giant) -> Bool {
   }
 }
 
+pub fn Game.has_had_last_turn(self, giant: Giant) -> Bool {
+  claim result == @is_done_with(giant)
+
+  index = @players.find_where(player => player.giant == giant and not player.has_left)
+  index is some(found) and @round() == turns.rounds and @turn.is_past(found)
+}
+
 // Returns the highest scorers among those who stayed.
 pub fn Game.winners(self) -> List<Giant> {
   claim every giant: Giant {

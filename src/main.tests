@@ -1,7 +1,7 @@
 // These tests run the real main on a simulated network and clock.
 import net
 import tasks
-import server/scenarios { checkpoint, close, send_sigterm, wait, write_bytes, write_bytes_until }
+import server/scenarios { checkpoint, close, send_sigterm, wait, write_bytes }
 
 fn with_server(scenario: fn()) {
   scenarios.run(main, settings: ["--listen", "127.0.0.1:8090"], scenario)
@@ -751,7 +751,7 @@ test "a player who doesn't read for a minute is dropped, but is obeyed if they h
   })
 }
 
-type Going = leaves | quits | hangs_up | stops_reading
+type Going = leaves | quits | hangs_up
 
 test "however a player goes after their last turn, the computer takes over" with scenarios {
   going = each(Going.all)
@@ -766,15 +766,43 @@ test "however a player goes after their last turn, the computer takes over" with
       :leaves => expect send("b", "leave\n") == "You leave the room.\n"
       :quits => expect send("b", "quit\n") == "Goodbye.\n"
       :hangs_up => close("b")
-      :stops_reading => {
-        _ = write_bytes_until("b", "rules\n".repeat(500), 1s, _ => true)
-        wait(65s)
-      }
     }
 
     expect receive("a") == "Thrym (medium computer) takes over.\n"
     seen = send("a", "pass\n")
     expect seen.contains("Storm 12 of 12") and seen.contains("Score: Surt 0, Thrym 0\n")
     expect seen.ends_with("Here: Surt, Thrym (medium computer). Type start to play.\n")
+  })
+}
+
+test "the computer takes over from a player who's dropped after their last turn" with scenarios {
+  with_server(() => {
+    _ = send("a", "join\n")
+    deaf = net.connect("127.0.0.1", 8090)
+    deaf.add("join\nstart\n")
+    for turn in 0..23 {
+      _ = receive("a")
+      if turn % 4 is 0 | 3 { _ = send("a", "pass\n") } else { deaf.add("pass\n") }
+    }
+
+    deaf.add("rules\n".repeat(500))
+    expect receive("a").contains("Round 12 of 12: Surt to step.")
+    wait(65s)
+    expect receive("a") == "Thrym (medium computer) takes over.\n"
+    Net.close(deaf)
+  })
+}
+
+test "when the last pass races with everyone else's going, nobody forfeits" with scenarios {
+  with_server(() => {
+    players = ["a", "b", "c"]
+    start_game(players)
+    for turn in 0..35 { _ = send(players[(turn / 3 + turn) % 3], "pass\n") }
+    _ = receive("b")
+    orders = [("a", "quit\n"), ("b", "pass\n"), ("c", "leave\n")]
+    replies = simulate(only: [], () => tasks.map(orders, order => send(order.0, order.1)))
+    seen = replies[1] + receive("b")
+    expect seen.contains("Score: Surt 0, Thrym 0, Wade 0\n")
+    expect seen.contains("Game over: Surt and Thrym and Wade share the win.")
   })
 }

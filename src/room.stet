@@ -106,6 +106,13 @@ spec fn has_newcomer(before: [Seat], after: [Seat]) -> Bool {
   after.last() is some(seat) and not was_seated(before, seat)
 }
 
+// The guest's seat has become just what a summoned giant's would be, and no other has changed.
+spec fn is_handed_over(before: [Seat], after: [Seat], guest: GuestId, level: Level) -> Bool {
+  after.size == before.size and every i, was in before {
+    after[i] == if was.belongs_to(guest) { Seat { ..was, occupant: :computer(level) } } else { was }
+  }
+}
+
 spec fn is_turn_of(occupant: Occupant, seats: [Seat], game: Game) -> Bool {
   seats.has(Seat { occupant, giant: game.mover().giant })
 }
@@ -205,10 +212,21 @@ pub fn Room.dismiss(edit self, giant: Giant) fails Refusal {
   @announce_company()
 }
 
+// That forfeits any game, unless the guest has had their last turn in it.
 pub fn Room.leave(edit self, guest: GuestId) {
   spec is_last = every seat in old @seats { seat.belongs_to(guest) or not seat.is_person() }
   claim if is_last { @seats.is_empty() and @game is none }
-  claim is_last or every gone in old @seats {
+
+  // After their last turn, going is just a plain handover.
+  spec is_done = old @game is some(was)
+    and any seat in old @seats { seat.belongs_to(guest) and was.is_done_with(seat.giant) }
+  claim if is_done and not is_last {
+    identical(@game, old @game)
+      and @turn_began == old @turn_began
+      and is_handed_over(old @seats, @seats, guest, :medium)
+  }
+
+  claim is_last or is_done or every gone in old @seats {
     if gone.belongs_to(guest) {
       @seats == (old @seats).filter(seat => seat.giant != gone.giant)
     }
@@ -217,7 +235,7 @@ pub fn Room.leave(edit self, guest: GuestId) {
   claim if old @game is none { @game is none }
 
   // The game loses this guest's giant. If it wasn't their turn, the mover gets no more time.
-  claim if not is_last and old @game is some(was) {
+  claim if not is_last and not is_done and old @game is some(was) {
     every seat in old @seats {
       if seat.belongs_to(guest) {
         @has_reached(after_leaving(was, seat.giant))
@@ -227,6 +245,10 @@ pub fn Room.leave(edit self, guest: GuestId) {
   }
 
   giant = @giant_of(guest)
+  if @head_count() > 1 and @game is some(current) and current.has_had_last_turn(giant) {
+    return @give_to_computer(guest, :medium)
+  }
+
   under_way = @game.take()
   @tell(guest, "You leave the room.\n")
   if @seats.all(seat => seat.belongs_to(guest) or not seat.is_person()) { return @seats.clear() }
@@ -250,23 +272,13 @@ pub fn Room.hand_over(edit self, guest: GuestId, level: Level) fails Refusal {
   // No foot, earth or score changes, and nobody loses a turn or any of its time.
   claim is_last or (identical(@game, old @game) and @turn_began == old @turn_began)
 
-  // The guest's seat becomes just what a summoned giant's would be, and no other changes.
-  claim if succeeds and not is_last {
-    @seats.size == (old @seats).size and every i, was in old @seats {
-      @seats[i]
-        == if was.belongs_to(guest) { Seat { ..was, occupant: :computer(level) } } else { was }
-    }
-  }
+  claim if succeeds and not is_last { is_handed_over(old @seats, @seats, guest, level) }
 
   if @game is none { fail Refusal.no_game }
 
   // Computer giants never play on by themselves.
   if @head_count() == 1 { return @leave(guest) }
-
-  index = @seats.find_where(seat => seat.belongs_to(guest)) else panic("the guest has no seat here")
-  @seats[index].occupant = :computer(level)
-  @tell(guest, "You leave the room.\n")
-  @announce("{@seats[index].label()} takes over.\n")
+  @give_to_computer(guest, level)
 }
 
 pub fn Room.play(edit self, guest: GuestId, action: Action) fails Refusal | Misstep {
@@ -461,6 +473,15 @@ fn Room.unseat(edit self, giant: Giant) {
 
   @seats.retain(seat => seat.giant != giant)
   @announce("{giant.title} leaves.\n")
+}
+
+fn Room.give_to_computer(edit self, guest: GuestId, level: Level) {
+  proved require any seat in @seats { seat.is_person() and not seat.belongs_to(guest) }
+
+  index = @seats.find_where(seat => seat.belongs_to(guest)) else panic("the guest has no seat here")
+  @seats[index].occupant = :computer(level)
+  @tell(guest, "You leave the room.\n")
+  @announce("{@seats[index].label()} takes over.\n")
 }
 
 fn Room.free_giant(self) -> Giant? {

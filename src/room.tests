@@ -40,15 +40,15 @@ test "however a game ends, all who stayed get the final score once, and then the
   var turn = 1, storms = 0
   while room.game is some(game) {
     mover = Int(game.mover().giant)
-    another =
-      Int(room.seats.first_where(seat => not seat.belongs_to(mover))?.giant else panic("nobody"))
+    another = room.seats.first_where(seat => seat.is_person() and not seat.belongs_to(mover))?.giant
     round = game.round()
     _ = room.take_messages()
     match if turn < turns_played { TurnEnding.pass } else { ending } {
       :pass => room.play(mover, :pass)
       :time_out => room.pass_if_overdue(Clock.monotonic() + 1s, 1s)
       :mover_leaves => room.leave(mover)
-      :another_leaves => room.leave(another)
+      :another_leaves if another is some(giant) => room.leave(Int(giant))
+      :another_leaves => room.play(mover, :pass)  // The rest went after their last turns.
     }
 
     turn += 1
@@ -62,7 +62,7 @@ test "however a game ends, all who stayed get the final score once, and then the
     "{giant.title} {if giant is :surt { 4 * storms } else { 0 }}{mark}"
   })
 
-  for seat in room.seats {
+  for seat in room.seats.filter(seat => seat.is_person()) {
     news =
       room.heard_by(Int(seat.giant)).filter(line => is_news(line) and not line.ends_with("leaves."))
     expect news.size == if storms == 12 { 3 } else { 2 }

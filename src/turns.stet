@@ -73,6 +73,11 @@ pub proof fn mover_is_first_due(players: [Player], turn: Turn) {
   }
 }
 
+// The player at `index` comes before the mover in this round.
+pub fn Turn.is_past(self, index: Size) -> Bool {
+  if @opener <= @mover { @opener <= index < @mover } else { @opener <= index or index < @mover }
+}
+
 // Returns the next turn of a player who's still there.
 pub fn next(players: [Player], turn: Turn) -> Turn {
   proved require turn.is_among(players) and not is_over(players, turn)

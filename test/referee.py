@@ -140,6 +140,8 @@ class Referee:
         return [max([*steps, None], key=lambda step: self.merit(level, step))]
 
     def leave(self, giant):
+        if self.round == ROUNDS and giant not in self.waiting:
+            return  # The computer takes over, and has no move to make.
         self.stayers.remove(giant)
         if self.is_over():
             self.report_scores()

@@ -280,14 +280,18 @@ def hang_up_without_handing_over():
         thrym.quit()
 
 
-def hang_up_after_the_last_move():
-    while True:  # until the swells leave g8 worth what it is on level ground
+def start_level_duel():
+    """Tries until the swells leave g8 north worth what it is on level ground."""
+    while True:
         surt, thrym = start_duel()
         if Referee(GIANTS[:2], read_ground(surt)).merit("medium", ((6, 7), "north")) == 4:
-            break
+            return surt, thrym
         surt.quit()
         thrym.quit()
 
+
+def hang_up_after_the_last_move():
+    surt, thrym = start_level_duel()
     surt.ask("step g8 north")
     pass_turns(surt, thrym, range(1, 23))
     surt.hang_up("rules\n" * 500 + "pass\n")
@@ -301,6 +305,23 @@ def hang_up_after_the_last_move():
         "Surt leaves.",
     ], heard
     thrym.quit()
+
+
+def hang_up_before_the_rivals_last_turn():
+    surt, thrym = start_level_duel()
+    surt.ask("pass")
+    thrym.ask("step g8 north")
+    pass_turns(surt, thrym, range(2, 22))
+    thrym.hang_up("pass\n")
+    heard = surt.read_until(("Thrym (", "Thrym leaves."))
+    assert heard[-1] == "Thrym (medium computer) takes over."
+    assert surt.ask("pass")[-4:] == [
+        "Score: Surt 0, Thrym 48",
+        "",
+        "Game over: Thrym wins!",
+        "Here: Surt, Thrym (medium computer). Type start to play.",
+    ]
+    surt.quit()
 
 
 def hang_up_as_a_rival_passes():
@@ -406,6 +427,7 @@ def main():
             hang_up_after_handing_over()
             hang_up_without_handing_over()
             hang_up_after_the_last_move()
+            hang_up_before_the_rivals_last_turn()
         for number in range(300):
             hang_up_as_a_rival_passes()
             hang_up_in_every_way(number)
