@@ -806,3 +806,15 @@ test "when the last pass races with everyone else's going, nobody forfeits" with
     expect seen.contains("Game over: Surt and Thrym and Wade share the win.")
   })
 }
+
+test "a full or busy room's refusal says how to find another" with scenarios {
+  room = each("fen", "plain")
+  with_server(() => {
+    for player in ["a", "b", "c", "d"] { _ = send(player, "join {room}\n") }
+    _ = receive("e")
+    advice = "Type rooms to find another, or join ROOM to make one.\n"
+    expect send("e", "join {room}\n") == "Sorry: that room is full. " + advice
+    _ = send("a", "start\n")
+    expect send("e", "join {room}\n") == "Sorry: that room is in the middle of a game. " + advice
+  })
+}
