@@ -240,3 +240,41 @@ test "when the last person hands over, no giant is left waiting to think" {
   hall.follow(edit tx, "fen", stale)
   expect hall.rooms.is_empty()
 }
+
+// Returns the commands that a refusal tells its reader to type.
+fn advice_in(reason: Str) -> List<Command> {
+  var advice = List<Command>()
+  for after in reason.replace("as in: ", "Type ").split_text("Type ").list()[1..] {
+    words = after.words().list()
+    for size in reverse 1..=words.size {
+      parsed = command.parse(words[..size].join(" ")) catch _ { continue }
+      advice.push(parsed else continue)
+      break
+    }
+  }
+
+  advice
+}
+
+type Attempt = join_fen | join_plain | start | pass | summon | leave
+
+test "doing as a refusal says never brings the same refusal" (attempts: List<(Caller, Attempt)>) {
+  var hall = Hall {}, tx = Tx.for_test()
+  guests = List.filled_by(5, _ => hall.admit())
+  for (index, attempt) in attempts + attempts + attempts {
+    order: Command = match attempt {
+      :join_fen => :join("fen")
+      :join_plain => :join("plain")
+      :start => :play(:start)
+      :pass => :play(:pass)
+      :summon => :summon(:easy)
+      :leave => :leave
+    }
+
+    hall.obey(edit tx, guests[index], order) catch Refusal(why) {
+      for advised in advice_in(why.reason) {
+        expect hall.try_order(guests[index], advised) != why.name
+      }
+    }
+  }
+}
