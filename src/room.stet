@@ -19,8 +19,8 @@ pub data Message { to: GuestId, text: Text }
 pub table Refusal | reason: Str {
   not_seated      | "you aren't in a room. Type join"
   already_seated  | "you're already in a room. Type leave first"
-  room_is_full    | "that room is full. Join another, as in: join fen"
-  room_is_busy    | "that room is in the middle of a game. Join another, as in: join fen"
+  room_is_full    | "that room is full. Type rooms to find another, or join ROOM to make one"
+  room_is_busy    | "that room is in the middle of a game. Type rooms to find another, or join ROOM to make one"
   no_free_seat    | "every seat is taken"
   too_many_joins  | "too many have joined that room just now. Try again in a minute"
   too_few_players | "a game needs at least two players"
