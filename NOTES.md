@@ -1,7 +1,7 @@
 # Notes
 
 ## Open questions
-- Should a game go on after its last person hands over? The ticket says that it "plays on", but doesn't name rule 14, by which no room or game outlives its last person. Rule 14 is kept: they see `You leave the room.`, and the room empties with its game.
+None.
 
 ## Rules that must always hold
 1. Water stands exactly as high as the lowest escape route to the board's edge allows.
@@ -55,4 +55,4 @@
 - Easy takes any legal step, each as likely as any other. Medium takes the step that leaves it the most points per storm. Hard takes the one that leaves the greatest lead per storm over the best rival who's still there, which may be negative.
 - Among equal steps, medium and hard take the first that `moves` would list, and they pass only if standing still is strictly better than every step. Any level passes if it has no legal step.
 - A computer giant moves within a second, even with 50 rooms of three hard giants, and never runs out of time. If someone leaves while it's thinking, it chooses for the game as it then stands.
-- A game goes on while it has two players and one is a person. When the last person leaves, hands over or is disconnected, the room empties at once, with its computer giants and any game.
+- A game goes on while it has two players and one is a person. When the last person leaves, hands over or is disconnected, in any round, the room empties at once, with its computer giants and any game.

@@ -25,9 +25,9 @@ Everyone steps once in each of 12 rounds, and a storm ends each round. Paddlers,
 
 Type `rules` for [the full rules](src/rules.txt), and `help` for the commands. `join ROOM` lets several games run at once. A turn is passed after five minutes, which `--turn-time 90s` changes. Games are kept in memory only, and anyone who can reach the port can play.
 
-A command needs its line end, and only the reply shows that it arrived. Every whole line that reaches the server before you hang up is obeyed, whether or not you read the replies.
+A command needs its line end, and only the reply shows that it arrived. Every whole line that reaches the server before you hang up is obeyed, whether or not you read the replies. A move counts for whichever of your turns it arrives in, so a late or repeated one can spend your next turn.
 
-Rooms aren't private. Anyone can list those that are waiting, take a free seat and start the game. So that a stranger can't flood you, a room admits at most 10 joins in any 60 seconds.
+Rooms aren't private. Anyone can list those that are waiting, take a free seat and start the game. So that a stranger can't flood you, a room admits at most 10 joins in any 60 seconds. But one machine can use up a room's joins, crowd the list of rooms or fill the server.
 
 ## Playing alone
 
@@ -84,7 +84,7 @@ The proofs take a few things on trust, so these are only tested: the squares' na
 
 ## What's only tested
 
-Reading commands, getting each one to its sender's room, giving a room the time of each join, which refusal a join, a summons, a dismissal or a handover gets, that someone who hands over is free to join again, the list of rooms, forgetting a room once it's empty, that each computer giant gets to think and how soon it moves, the maps and reports, announcing the final score and the winners, the first swells, noticing a dropped or silent connection, obeying the lines that came before a hang-up, that the timer looks at every room and allows the time that was set, and players who act at the same moment.
+Reading commands, getting each one to its sender's room, giving a room the time of each join, which refusal a join, a summons, a dismissal or a handover gets, that someone who hands over is free to join again, that `quit` and the end of a connection count as leaving, the list of rooms, forgetting a room once it's empty, that each computer giant gets to think and how soon it moves, the maps and reports, announcing the final score and the winners, the first swells, noticing a dropped or silent connection, obeying the lines that came before a hang-up, that the timer looks at every room and allows the time that was set, and players who act at the same moment.
 
 test/run.py plays 48 games against the built server, 30 at a time, with passes and departures in some. test/referee.py, a second version of the rules, is given only the first ground and the moves. The ground, depths, legal steps, turns, bathers, scores and winners that players are shown have to match its own. It also judges every move that computer giants make in six more games, two of them with a handover.
 
