@@ -25,7 +25,7 @@ Everyone steps once in each of 12 rounds, and a storm ends each round. Paddlers,
 
 Type `rules` for [the full rules](src/rules.txt), and `help` for the commands. `join ROOM` lets several games run at once. A turn is passed after five minutes, which `--turn-time 90s` changes. Games are kept in memory only, and anyone who can reach the port can play.
 
-A command needs its line end, and only the reply shows that it arrived. Every whole line that reaches the server before you hang up is obeyed, whether or not you read the replies. A move counts for whichever of your turns it arrives in, so a late or repeated one can spend your next turn.
+A command needs its line end, and only the reply shows that it arrived. Every whole line that reaches the server before you hang up is obeyed, whether or not you read the replies, though you may be dropped if you stay connected and never read. A move counts for whichever of your turns it arrives in, so a late or repeated one can spend your next turn.
 
 Rooms aren't private. Anyone can list those that are waiting, take a free seat and start the game. So that a stranger can't flood you, a room admits at most 10 joins in any 60 seconds. But one machine can use up a room's joins, crowd the list of rooms or fill the server.
 
