@@ -607,7 +607,6 @@ test "a handover is refused for the first reason that applies" with scenarios {
     expect send("a", "handover giant\nhandover hard now\nhandover\n")
       == "Sorry: type handover easy, medium or hard.\n".repeat(2) + not_seated
 
-    no_game = "Sorry: there's no game yet. Type start when everyone is here.\n"
     expect send("a", "join fen\nhandover\n").ends_with(no_game)
     _ = send("b", "join fen\n")
     _ = receive("a")
@@ -816,5 +815,107 @@ test "a full or busy room's refusal says how to find another" with scenarios {
     expect send("e", "join {room}\n") == "Sorry: that room is full. " + advice
     _ = send("a", "start\n")
     expect send("e", "join {room}\n") == "Sorry: that room is in the middle of a game. " + advice
+  })
+}
+
+const no_game = "Sorry: there's no game yet. Type start when everyone is here.\n"
+
+// Surt steps to g8 north, and Thrym passes twice. Returns what Surt sees up to their next prompt.
+fn reach_second_step() -> Text {
+  start_game(["a", "b"])
+  _ = send("a", "step g8 north\n")
+  _ = send("b", "pass\npass\n")
+  receive("a")
+}
+
+test "a later prompt says how the player stands, and which foot is next" with scenarios {
+  with_server(() => {
+    expect reach_second_step().lines().last_items(2) == [
+      "You stand with your left heel on g8, toes north.",
+      "Your turn, right foot: step, try, moves or pass.",
+    ]
+    expect send("a", "STEP J8 nor\n").starts_with("Surt stamps: right heel on j8, toes north.\n")
+  })
+}
+
+test "a step is refused for the first reason that applies" with scenarios {
+  with_server(() => {
+    _ = reach_second_step()
+    expect send("a", "step c8 south\nstep f8 south\nstep h8 south\nstep h8 north\n").lines() == [
+      "Sorry: your heel has to land within 3 squares of your other heel.",
+      "Sorry: that would cross your legs.",
+      "Sorry: your feet can't point opposite ways.",
+      "Sorry: a giant's foot is standing there.",
+    ]
+    expect receive("b") == ""
+  })
+}
+
+test "a player can look around off their turn, but can't list or try steps" with scenarios {
+  with_server(() => {
+    start_game(["a", "b"])
+    expect send("b", "moves\ntry g8 north\n") == "Sorry: it isn't your turn.\n".repeat(2)
+    for look in ["map\n", "ground\n", "lakes\n", "score\n"] {
+      seen = send("b", look)
+      expect seen == send("a", look) and not seen.starts_with("Sorry")
+    }
+
+    expect send("b", "score\n") == "Score: Surt 0, Thrym 0\nRound 1 of 12: Surt to step.\n"
+  })
+}
+
+test "a game that's over can't be looked at, and anyone can start the next" with scenarios {
+  with_server(() => {
+    start_game(["a", "b"])
+    _ = pass_to_the_end(["a", "b"])
+    _ = receive("b")
+    for player in ["a", "b"] {
+      expect send(player, "score\nmap\nground\nlakes\nmoves\npass\n") == no_game.repeat(6)
+    }
+
+    expect send("b", "start\n").contains("Round 1 of 12: Surt to step.")
+  })
+}
+
+test "a player who goes after their last turn can only come back as another giant" with scenarios {
+  with_server(() => {
+    for player in ["a", "b"] { _ = send(player, "join fen\n") }
+    _ = send("a", "start\n")
+    for turn in 0..22 {
+      _ = send(if turn % 4 is 0 | 3 { "a" } else { "b" }, "pass\n")
+    }
+
+    expect send("b", "pass\nleave\n")
+      .ends_with("Round 12 of 12: Surt to step.\nYou leave the room.\n")
+    expect send("b", "join fen\n")
+      == "Sorry: that room is in the middle of a game. "
+        + "Type rooms to find another, or join ROOM to make one.\n"
+    _ = send("a", "pass\n")
+    expect send("b", "join fen\n").lines() == [
+      "You are Wade, marked w on the map.",
+      "Here: Surt, Thrym (medium computer), Wade. Type start to play.",
+    ]
+  })
+}
+
+test "a room's name ignores case, and is up to 20 letters, digits or dashes" with scenarios {
+  with_server(() => {
+    _ = send("a", "join THE-GREAT-GRIMPEN-42\n")
+    expect send("b", "join the-great-grimpen-42\n").contains("You are Thrym")
+    _ = receive("c")
+    expect send("c", "join the-great-grimpen-421\njoin big_fen\n")
+      == "Sorry: a room's name is up to 20 letters, digits or dashes.\n".repeat(2)
+    expect send("c", "rooms\n") == "the-great-grimpen-42: 2 waiting\n"
+  })
+}
+
+test "the server won't start without an address, or with turns of under a second" with scenarios {
+  (arguments, complaint) = each(
+    ("", "error: --listen is needed"),
+    ("--listen 127.0.0.1:8090 --turn-time 999ms", "error: --turn-time: has to be at least 1s"),
+  )
+  scenarios.run(main, autostart: false, () => {
+    ended = scenarios.run_command(arguments)
+    expect ended.exit_code == 2 and ended.stderr.starts_with(complaint)
   })
 }

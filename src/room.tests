@@ -312,3 +312,26 @@ test "going costs nothing once a player has had their last turn, and forfeits un
     if mover == leaver { turns_had += 1 }
   }
 }
+
+test "a foot with its inner side on the edge leaves just a puddle" {
+  var room = level_room(2)
+  room.play(0, :step(at("g13"), :east))
+  _ = room.take_messages()
+  room.play(0, :lakes)
+  expect room.heard_by(0) == ["1 puddle with no bathers."]
+
+  room.play(1, :pass)
+  expect room.heard_by(0)
+    .join("\n")
+    .contains(
+      "\nStorm 1 of 12: Surt +0, Thrym +0\n1 puddle with no bathers.\nScore: Surt 0, Thrym 0\n"
+    )
+}
+
+test "a foot with its heel on the edge leaves no water" {
+  var room = level_room(2)
+  room.play(0, :step(at("g14"), :north))
+  _ = room.take_messages()
+  room.play(0, :lakes)
+  expect room.heard_by(0) == ["There are no lakes."]
+}
