@@ -113,6 +113,10 @@ spec fn is_handed_over(before: [Seat], after: [Seat], guest: GuestId, level: Lev
   }
 }
 
+spec fn is_last_person_spec(seats: [Seat], guest: GuestId) -> Bool {
+  every seat in seats { seat.belongs_to(guest) or not seat.is_person() }
+}
+
 spec fn is_turn_of(occupant: Occupant, seats: [Seat], game: Game) -> Bool {
   seats.has(Seat { occupant, giant: game.mover().giant })
 }
@@ -214,7 +218,7 @@ pub fn Room.dismiss(edit self, giant: Giant) fails Refusal {
 
 // That forfeits any game, unless the guest has had their last turn in it.
 pub fn Room.leave(edit self, guest: GuestId) {
-  spec is_last = every seat in old @seats { seat.belongs_to(guest) or not seat.is_person() }
+  spec is_last = is_last_person_spec(old @seats, guest)
   claim if is_last { @seats.is_empty() and @game is none }
 
   // After their last turn, going is just a plain handover.
@@ -245,19 +249,16 @@ pub fn Room.leave(edit self, guest: GuestId) {
   }
 
   giant = @giant_of(guest)
-  if @head_count() > 1 and @game is some(current) and current.has_had_last_turn(giant) {
-    return @give_to_computer(guest, :medium)
-  }
-
-  under_way = @game.take()
   @tell(guest, "You leave the room.\n")
-  if @seats.all(seat => seat.belongs_to(guest) or not seat.is_person()) { return @seats.clear() }
-  @unseat(giant)
-
-  var game = under_way else return @announce_company()
-  was_mover = game.mover().giant == giant
-  rain = game.leave(giant)
-  if was_mover or game.is_over() { @move_on(game, rain) } else { @game = game }
+  if @is_last_person(guest) { return @close() }
+  match @game {
+    some(game) if game.has_had_last_turn(giant) => @give_to_computer(guest, :medium)
+    some(_) => @forfeit(giant)
+    none => {
+      @unseat(giant)
+      @announce_company()
+    }
+  }
 }
 
 // The guest leaves, and their giant plays on as a computer giant.
@@ -266,7 +267,7 @@ pub fn Room.hand_over(edit self, guest: GuestId, level: Level) fails Refusal {
   claim if fails { identical(self, old self) }
   claim identical(@door, old @door)
 
-  spec is_last = every seat in old @seats { seat.belongs_to(guest) or not seat.is_person() }
+  spec is_last = is_last_person_spec(old @seats, guest)
   claim if succeeds and is_last { @seats.is_empty() and @game is none }
 
   // No foot, earth or score changes, and nobody loses a turn or any of its time.
@@ -275,10 +276,8 @@ pub fn Room.hand_over(edit self, guest: GuestId, level: Level) fails Refusal {
   claim if succeeds and not is_last { is_handed_over(old @seats, @seats, guest, level) }
 
   if @game is none { fail Refusal.no_game }
-
-  // Computer giants never play on by themselves.
-  if @head_count() == 1 { return @leave(guest) }
-  @give_to_computer(guest, level)
+  @tell(guest, "You leave the room.\n")
+  if @is_last_person(guest) { @close() } else { @give_to_computer(guest, level) }
 }
 
 pub fn Room.play(edit self, guest: GuestId, action: Action) fails Refusal | Misstep {
@@ -470,17 +469,43 @@ fn Room.seat(edit self, seat: Seat) {
 
 fn Room.unseat(edit self, giant: Giant) {
   proved require @game is none and any seat in @seats { seat.is_person() and seat.giant != giant }
+  claim @seats == (old @seats).filter(seat => seat.giant != giant)
+  claim every other: Giant {
+    (any seat in @seats { seat.giant == other })
+      == (other != giant and any seat in old @seats { seat.giant == other })
+  }
 
   @seats.retain(seat => seat.giant != giant)
   @announce("{giant.title} leaves.\n")
 }
 
-fn Room.give_to_computer(edit self, guest: GuestId, level: Level) {
-  proved require any seat in @seats { seat.is_person() and not seat.belongs_to(guest) }
+fn Room.is_last_person(self, guest: GuestId) -> Bool {
+  @seats.all(seat => seat.belongs_to(guest) or not seat.is_person())
+}
 
-  index = @seats.find_where(seat => seat.belongs_to(guest)) else panic("the guest has no seat here")
+// Computer giants never stay, or play on, by themselves.
+fn Room.close(edit self) {
+  @game = none
+  @seats.clear()
+}
+
+fn Room.forfeit(edit self, giant: Giant) {
+  proved require any seat in @seats { seat.is_person() and seat.giant != giant }
+
+  // A room's seats have to match its game's players whenever one of its methods is called, so the
+  // game is held aside until the giant is out of both.
+  var game = @game.take() else panic("there's no game to forfeit")
+  @unseat(giant)
+  was_mover = game.mover().giant == giant
+  rain = game.leave(giant)
+  if was_mover or game.is_over() { @move_on(game, rain) } else { @game = game }
+}
+
+fn Room.give_to_computer(edit self, guest: GuestId, level: Level) {
+  proved require not is_last_person_spec(@seats, guest)
+
+  index = @seat_index(guest)
   @seats[index].occupant = :computer(level)
-  @tell(guest, "You leave the room.\n")
   @announce("{@seats[index].label()} takes over.\n")
 }
 
@@ -494,9 +519,11 @@ fn Room.seat_of_mover(self, game: Game) -> Seat {
   @seats.first_where(seat => seat.giant == game.mover().giant) else panic("the mover has left")
 }
 
-fn Room.giant_of(self, guest: GuestId) -> Giant {
-  @seats.first_where(seat => seat.belongs_to(guest))?.giant else panic("the guest has no seat here")
+fn Room.seat_index(self, guest: GuestId) -> Size {
+  @seats.find_where(seat => seat.belongs_to(guest)) else panic("the guest has no seat here")
 }
+
+fn Room.giant_of(self, guest: GuestId) -> Giant { @seats[@seat_index(guest)].giant }
 
 fn Room.tell(edit self, guest: GuestId, text: Str) { @unsent.push(Message { to: guest, text }) }
 
