@@ -4,7 +4,9 @@ import shared_state { KeyQueue, SharedState, Table, Tx, Visitor }
 import tasks
 import ./command { Command, RoomName }
 import ./computer { Plan, Position }
-import ./room { GuestId, Refusal, Room }
+import ./refusal { Refusal }
+import ./room { Room }
+import ./seat { GuestId }
 
 // A guest who falls further behind than this is disconnected.
 pub const max_outbox_size = 128 << 10

@@ -6,44 +6,15 @@ import ./foot { Facing, Foot }
 import ./game { Game, Rainfall }
 import ./giant { Giant }
 import ./grid { Square }
+import ./news { PassReason }
 import ./plain
 import ./player { Player }
+import ./refusal { Refusal }
+import ./seat { GuestId, Occupant, Seat }
 import ./stance { Misstep }
 import ./view
 
-// Identifies a connection. It's never used again.
-pub type GuestId = Int
-
 pub data Message { to: GuestId, text: Text }
-
-pub table Refusal | reason: Str {
-  not_seated      | "you aren't in a room. Type join"
-  already_seated  | "you're already in a room. Type leave first"
-  room_is_full    | "that room is full. Type rooms to find another, or join ROOM to make one"
-  room_is_busy    | "that room is in the middle of a game. Type rooms to find another, or join ROOM to make one"
-  no_free_seat    | "every seat is taken"
-  too_many_joins  | "too many have joined that room just now. Try again in a minute"
-  too_few_players | "a game needs at least two players"
-  already_started | "the game has already started"
-  not_a_computer  | "that isn't a computer giant in this room"
-  no_game         | "there's no game yet. Type start when everyone is here"
-  not_your_turn   | "it isn't your turn"
-}
-
-type Occupant = person(GuestId) | computer(Level)
-
-data Seat { occupant: Occupant, giant: Giant }
-
-fn Seat.is_person(self) -> Bool { @occupant is :person(_) }
-
-fn Seat.belongs_to(self, guest: GuestId) -> Bool { @occupant == :person(guest) }
-
-fn Seat.label(self) -> Text {
-  match @occupant {
-    :person(_) => @giant.title
-    :computer(level) => "{@giant.title} ({level.name} computer)"
-  }
-}
 
 // `game` is dropped as soon as it's over.
 pub type Room {
@@ -178,7 +149,7 @@ pub fn Room.join(edit self, guest: GuestId, now: MonotonicTime) fails Refusal {
   @door.admit(now)
   if free is none { @unseat(giant) }
   @seat(Seat { occupant: :person(guest), giant })
-  @tell(guest, "You are {giant.title}, marked {giant.mark} on the map.\n")
+  @tell(guest, news.welcome(giant))
   @announce_company()
 }
 
@@ -212,6 +183,7 @@ pub fn Room.dismiss(edit self, giant: Giant) fails Refusal {
 
   if @game is not none { fail Refusal.already_started }
   if @seats.all(seat => seat.giant != giant or seat.is_person()) { fail Refusal.not_a_computer }
+
   @unseat(giant)
   @announce_company()
 }
@@ -249,7 +221,7 @@ pub fn Room.leave(edit self, guest: GuestId) {
   }
 
   giant = @giant_of(guest)
-  @tell(guest, "You leave the room.\n")
+  @tell(guest, news.farewell)
   if @is_last_person(guest) { return @close() }
   match @game {
     some(game) if game.has_had_last_turn(giant) => @give_to_computer(guest, :medium)
@@ -276,7 +248,7 @@ pub fn Room.hand_over(edit self, guest: GuestId, level: Level) fails Refusal {
   claim if succeeds and not is_last { is_handed_over(old @seats, @seats, guest, level) }
 
   if @game is none { fail Refusal.no_game }
-  @tell(guest, "You leave the room.\n")
+  @tell(guest, news.farewell)
   if @is_last_person(guest) { @close() } else { @give_to_computer(guest, level) }
 }
 
@@ -332,7 +304,7 @@ pub fn Room.play(edit self, guest: GuestId, action: Action) fails Refusal | Miss
     }
     :pass => {
       _ = @game_on_turn_of(guest)
-      @pass("stands still")
+      @pass(:by_choice)
     }
     :preview(heel, facing) => {
       game = @game_on_turn_of(guest)
@@ -381,7 +353,7 @@ pub fn Room.follow(edit self, plan: Plan) {
   }
 
   if @position() != plan.position { return }
-  step = plan.move else return @pass("stands still")
+  step = plan.move else return @pass(:by_choice)
   @step(step.heel, step.facing) catch _ { panic("a computer giant's step was refused") }
 }
 
@@ -399,7 +371,7 @@ pub fn Room.pass_if_overdue(edit self, now: MonotonicTime, turn_time: Duration) 
     identical(self, old self)
   }
 
-  if @is_overdue(now, turn_time) { @pass("runs out of time, and stands still") }
+  if @is_overdue(now, turn_time) { @pass(:out_of_time) }
 }
 
 fn Room.current_game(self) -> read Game { @game else fail Refusal.no_game }
@@ -414,7 +386,7 @@ fn Room.start(edit self) {
   if @game is not none { fail Refusal.already_started }
   if @seats.size < 2 { fail Refusal.too_few_players }
   game = Game(@seats.map(seat => seat.giant), plain.with_swells(u64(Random.below(1 << 32))))
-  @announce("The giants come to the plain.\n")
+  @announce(news.game_begins)
   @move_on(game, none)
 }
 
@@ -425,15 +397,15 @@ fn Room.step(edit self, heel: Square, facing: Facing) {
 
   // allow(slow-guard): it counts four players at most.
   rain = game.step(heel, facing)
-  @announce("{giant.title} stamps: {view.foot(foot)}.\n")
+  @announce(news.stamps(giant, foot))
   @move_on(game, rain)
 }
 
-fn Room.pass(edit self, how: Str) {
+fn Room.pass(edit self, reason: PassReason) {
   var game = @game.take() else panic("there's no turn to pass")
   giant = game.mover().giant
   rain = game.end_turn()
-  @announce("{giant.title} {how}.\n")
+  @announce(news.passes(giant, reason))
   @move_on(game, rain)
 }
 
@@ -463,7 +435,7 @@ fn Room.seat(edit self, seat: Seat) {
     other.giant != seat.giant and not (seat.is_person() and other.occupant == seat.occupant)
   }
 
-  @announce("{seat.label()} joins.\n")
+  @announce(news.joins(seat))
   @seats.push(seat)
 }
 
@@ -476,7 +448,7 @@ fn Room.unseat(edit self, giant: Giant) {
   }
 
   @seats.retain(seat => seat.giant != giant)
-  @announce("{giant.title} leaves.\n")
+  @announce(news.leaves(giant))
 }
 
 fn Room.is_last_person(self, guest: GuestId) -> Bool {
@@ -506,7 +478,7 @@ fn Room.give_to_computer(edit self, guest: GuestId, level: Level) {
 
   index = @seat_index(guest)
   @seats[index].occupant = :computer(level)
-  @announce("{@seats[index].label()} takes over.\n")
+  @announce(news.takes_over(@seats[index]))
 }
 
 fn Room.free_giant(self) -> Giant? {
@@ -533,15 +505,7 @@ fn Room.announce(edit self, text: Str) {
   }
 }
 
-fn Room.announce_company(edit self) {
-  advice = if @seats.size < 2 {
-    "Waiting for another player.\nType summon to play against the computer."
-  } else {
-    "Type start to play."
-  }
-
-  @announce("Here: {@seats.map(seat => seat.label()).join(", ")}. {advice}\n")
-}
+fn Room.announce_company(edit self) { @announce(news.company(@seats)) }
 
 // The room holds this game, or has dropped it because it's over.
 spec fn Room.has_reached(self, game: Game) -> Bool {

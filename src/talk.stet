@@ -5,7 +5,8 @@ import tasks
 import server/listener
 import ./command
 import ./hall { Shared }
-import ./room { GuestId, Refusal }
+import ./refusal { Refusal }
+import ./seat { GuestId }
 import ./stance { Misstep }
 
 const max_line_size = 256
