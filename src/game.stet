@@ -253,7 +253,7 @@ pub fn Game.end_turn(edit self) -> Rainfall? {
   claim every i, was in old @players { @players[i].has_left == was.has_left }
   claim @is_turn_after(old self, result)
 
-  move_on(edit @players, edit @turn, @plain)
+  advance_turn(edit @players, edit @turn, @plain)
 }
 
 // One turn has ended since `before`. There was one storm if that ended the round, or else none.
@@ -288,11 +288,11 @@ pub fn Game.leave(edit self, giant: Giant) -> Rainfall? {
   @players[index].stance = Stance()
   was_mover = index == @turn.mover
   if not was_mover or turns.is_over(@players, @turn) { return none }
-  move_on(edit @players, edit @turn, @plain)
+  advance_turn(edit @players, edit @turn, @plain)
 }
 
 // Ends a turn. It takes a game's parts, since they aren't a valid Game if the mover has just left.
-fn move_on(edit players: List<Player>, edit turn: Turn, plain: Plain) -> Rainfall? {
+fn advance_turn(edit players: List<Player>, edit turn: Turn, plain: Plain) -> Rainfall? {
   proved require turn.is_among(players) and not turns.is_over(players, turn)
   claim players.size == (old players).size
   claim every i, was in old players { players[i] == Player { ..was, score: players[i].score } }

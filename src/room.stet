@@ -299,18 +299,22 @@ pub fn Room.play(edit self, guest: GuestId, action: Action) fails Refusal | Miss
   match action {
     :start => @start()
     :step(heel, facing) => {
-      _ = @game_on_turn_of(guest)
+      @check_turn(guest)
       @step(heel, facing)
     }
     :pass => {
-      _ = @game_on_turn_of(guest)
+      @check_turn(guest)
       @pass(:by_choice)
     }
     :preview(heel, facing) => {
-      game = @game_on_turn_of(guest)
+      @check_turn(guest)
+      game = @current_game()
       @tell(guest, view.preview(game, game.preview(heel, facing)))
     }
-    :moves => @tell(guest, view.moves(@game_on_turn_of(guest)))
+    :moves => {
+      @check_turn(guest)
+      @tell(guest, view.moves(@current_game()))
+    }
     :map => @tell(guest, view.map(@current_game(), @current_game().plain))
     :ground => @tell(guest, view.ground(@current_game().plain))
     :lakes => @tell(guest, view.lakes(@current_game().plain))
@@ -376,10 +380,8 @@ pub fn Room.pass_if_overdue(edit self, now: MonotonicTime, turn_time: Duration) 
 
 fn Room.current_game(self) -> read Game { @game else fail Refusal.no_game }
 
-fn Room.game_on_turn_of(self, guest: GuestId) -> read Game {
-  game = @current_game()
-  if game.mover().giant != @giant_of(guest) { fail Refusal.not_your_turn }
-  game
+fn Room.check_turn(self, guest: GuestId) fails Refusal {
+  if @current_game().mover().giant != @giant_of(guest) { fail Refusal.not_your_turn }
 }
 
 fn Room.start(edit self) {
@@ -387,7 +389,7 @@ fn Room.start(edit self) {
   if @seats.size < 2 { fail Refusal.too_few_players }
   game = Game(@seats.map(seat => seat.giant), plain.with_swells(u64(Random.below(1 << 32))))
   @announce(news.game_begins)
-  @move_on(game, none)
+  @show_and_continue(game, none)
 }
 
 fn Room.step(edit self, heel: Square, facing: Facing) {
@@ -398,7 +400,7 @@ fn Room.step(edit self, heel: Square, facing: Facing) {
   // allow(slow-guard): it counts four players at most.
   rain = game.step(heel, facing)
   @announce(news.stamps(giant, foot))
-  @move_on(game, rain)
+  @show_and_continue(game, rain)
 }
 
 fn Room.pass(edit self, reason: PassReason) {
@@ -406,11 +408,11 @@ fn Room.pass(edit self, reason: PassReason) {
   giant = game.mover().giant
   rain = game.end_turn()
   @announce(news.passes(giant, reason))
-  @move_on(game, rain)
+  @show_and_continue(game, rain)
 }
 
 // Shows the board and any storm, and then begins the next turn or ends the game.
-fn Room.move_on(edit self, take game: Game, rain: Rainfall?) {
+fn Room.show_and_continue(edit self, take game: Game, rain: Rainfall?) {
   proved require are_players(@seats, game)
 
   @announce("\n" + view.map(game, game.plain))
@@ -470,7 +472,7 @@ fn Room.forfeit(edit self, giant: Giant) {
   @unseat(giant)
   was_mover = game.mover().giant == giant
   rain = game.leave(giant)
-  if was_mover or game.is_over() { @move_on(game, rain) } else { @game = game }
+  if was_mover or game.is_over() { @show_and_continue(game, rain) } else { @game = game }
 }
 
 fn Room.give_to_computer(edit self, guest: GuestId, level: Level) {
