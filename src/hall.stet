@@ -3,7 +3,7 @@ import cores
 import shared_state { KeyQueue, SharedState, Table, Tx, Visitor }
 import tasks
 import ./command { Command, RoomName }
-import ./computer { Plan, Position }
+import ./computer { Level, Plan, Position }
 import ./refusal { Refusal }
 import ./room { Room }
 import ./seat { GuestId }
@@ -73,9 +73,9 @@ fn pass_late_turns(turn_time: Duration) {
     for name in overdue {
       tasks.isolated(() => {
         shared_state.change(Shared, (hall, tx) => {
-          edit late = hall.rooms.get_to_edit(name) else return
-          late.pass_if_overdue(now, turn_time)
-          hall.deliver(edit tx, name)
+          if hall.rooms.has(name) {
+            hall.change_room(edit tx, name, one => one.pass_if_overdue(now, turn_time))
+          }
         })
       }) catch why {
         Log.line("couldn't end a late turn: {why}")
@@ -90,6 +90,7 @@ pub fn Hall.admit(edit self) -> GuestId {
   @last_guest
 }
 
+// Called when a guest's connection has ended, for whatever reason.
 pub fn Hall.see_off(edit self, edit tx: Tx, guest: GuestId) {
   if @guests.at(guest).room is some(name) { @leave(edit tx, guest, name) }
   @guests.remove(guest)
@@ -120,27 +121,14 @@ pub fn Hall.obey(edit self, edit tx: Tx, guest: GuestId, order: Command) {
     :rooms => @tell(edit tx, guest, @list_open_rooms())
     :join(name) => @join(edit tx, guest, name)
     :summon(level) => {
-      name = @room_of(guest)
-      @rooms.at_to_edit(name).summon(level, Clock.monotonic())
-      @deliver(edit tx, name)
+      @change_room(edit tx, @room_of(guest), one => one.summon(level, Clock.monotonic()))
     }
-    :dismiss(giant) => {
-      name = @room_of(guest)
-      @rooms.at_to_edit(name).dismiss(giant)
-      @deliver(edit tx, name)
-    }
-    :hand_over(level) => {
-      name = @room_of(guest)
-      @rooms.at_to_edit(name).hand_over(guest, level)
-      @show_out(edit tx, guest, name)
-    }
+    :dismiss(giant) => @change_room(edit tx, @room_of(guest), one => one.dismiss(giant))
+    :hand_over(level) => @hand_over(edit tx, guest, level)
     :leave => @leave(edit tx, guest, @room_of(guest))
-    :play(action) => {
-      name = @room_of(guest)
-      @rooms.at_to_edit(name).play(guest, action)
-      @deliver(edit tx, name)
-    }
+    :play(action) => @change_room(edit tx, @room_of(guest), one => one.play(guest, action))
     :quit => {
+      // The connection ends once this is sent, and then `see_off` gives up the guest's seat.
       @tell(edit tx, guest, "Goodbye.\n")
       @guests.at_to_edit(guest).outbox.is_last = true
     }
@@ -153,23 +141,21 @@ fn Hall.room_of(self, guest: GuestId) -> RoomName {
 
 fn Hall.join(edit self, edit tx: Tx, guest: GuestId, name: RoomName) {
   if @guests.at(guest).room is not none { fail Refusal.already_seated }
+  if not @rooms.has(name) { @rooms.put(name, Room()) }
 
   // allow(slow-guard): it looks at four seats at most.
-  @rooms.get_or_insert(name, Room()).join(guest, Clock.monotonic())
+  @change_room(edit tx, name, one => one.join(guest, Clock.monotonic()))
   @guests.at_to_edit(guest).room = name
-  @deliver(edit tx, name)
 }
 
 fn Hall.leave(edit self, edit tx: Tx, guest: GuestId, name: RoomName) {
-  @rooms.at_to_edit(name).leave(guest)
-  @show_out(edit tx, guest, name)
+  @change_room(edit tx, name, one => one.leave(guest))
+  @guests.at_to_edit(guest).room = none
 }
 
-// The guest has given up their seat in this room.
-fn Hall.show_out(edit self, edit tx: Tx, guest: GuestId, name: RoomName) {
+fn Hall.hand_over(edit self, edit tx: Tx, guest: GuestId, level: Level) {
+  @change_room(edit tx, @room_of(guest), one => one.hand_over(guest, level))
   @guests.at_to_edit(guest).room = none
-  @deliver(edit tx, name)
-  if @rooms.at(name).head_count() == 0 { @rooms.remove(name) }
 }
 
 fn Hall.take_position(edit self) -> (RoomName, Position)? {
@@ -179,17 +165,24 @@ fn Hall.take_position(edit self) -> (RoomName, Position)? {
 
 // If the plan is out of date, then whatever changed the game has put the room back in line.
 fn Hall.follow(edit self, edit tx: Tx, name: RoomName, plan: Plan) {
-  edit one = @rooms.get_to_edit(name) else return
-  one.follow(plan)
-  @deliver(edit tx, name)
+  if @rooms.has(name) { @change_room(edit tx, name, one => one.follow(plan)) }
 }
 
-// Moves what a room has to say into its guests' outboxes, and tells a computer giant of its turn.
-fn Hall.deliver(edit self, edit tx: Tx, name: RoomName) {
+// Every change to a room goes through here, so that the rest of the hall keeps up with it.
+fn Hall.change_room<E>(edit self, edit tx: Tx, name: RoomName, change: fn(edit Room) fails E) {
+  change(edit @rooms.at_to_edit(name))
+  @deliver_messages(edit tx, name)
+  @update_thought_queue(edit tx, name)
+  if @rooms.at(name).person_count() == 0 { @rooms.remove(name) }
+}
+
+fn Hall.deliver_messages(edit self, edit tx: Tx, name: RoomName) {
   for message in @rooms.at_to_edit(name).take_messages() {
     @tell(edit tx, message.to, message.text)
   }
+}
 
+fn Hall.update_thought_queue(edit self, edit tx: Tx, name: RoomName) {
   if @rooms.at(name).is_computers_turn() {
     @awaiting_thought.push_back(name)
     tx.wake_all(thought_wanted)
@@ -206,7 +199,7 @@ fn Hall.list_open_rooms(self) -> Text {
 
   var out = ""
   for name in names.first_items(max_rooms_listed) {
-    (people, computers) = (@rooms.at(name).head_count(), @rooms.at(name).computer_count())
+    (people, computers) = (@rooms.at(name).person_count(), @rooms.at(name).computer_count())
     out.add("{name}: {people} waiting{if computers > 0 { ", {computers} computer" } else { "" }}\n")
   }
 

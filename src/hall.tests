@@ -1,4 +1,3 @@
-import ./computer { Level }
 import ./giant { Giant }
 import ./samples { at }
 
@@ -60,7 +59,7 @@ test "whatever strangers do, ten join in a minute, and a host hears little" (bur
         "already_seated"
       } else if before.is_playing() {
         "room_is_busy"
-      } else if before.head_count() == 4 {
+      } else if before.person_count() == 4 {
         "room_is_full"
       } else if joins.count(time => now - time <= 60s) >= 10 {
         "too_many_joins"
@@ -73,7 +72,7 @@ test "whatever strangers do, ten join in a minute, and a host hears little" (bur
         joins.push(now)
       } else {
         after = hall.rooms.at("fen")
-        expect after.head_count() == before.head_count() and not hall.has_output(host)
+        expect after.person_count() == before.person_count() and not hall.has_output(host)
         expect hall.guests.at(stranger) == guest_before
       }
 

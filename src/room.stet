@@ -67,8 +67,7 @@ pub type Room {
 
 pub fn Room.new() -> Room { Room {} }
 
-// Counts just the people.
-pub fn Room.head_count(self) -> Int {
+pub fn Room.person_count(self) -> Int {
   claim (result == 0) == @seats.is_empty()
 
   @seats.count(seat => seat.is_person())
@@ -76,7 +75,7 @@ pub fn Room.head_count(self) -> Int {
 
 pub fn Room.computer_count(self) -> Int { @seats.count(seat => not seat.is_person()) }
 
-pub fn Room.is_open(self) -> Bool { @game is none and @head_count() < Giant.all.size }
+pub fn Room.is_open(self) -> Bool { @game is none and @person_count() < Giant.all.size }
 
 pub fn Room.is_playing(self) -> Bool { @game is not none }
 

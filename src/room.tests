@@ -214,7 +214,7 @@ test "a giant that's handed over keeps its feet and score, can win, and stays se
     "Here: Surt (hard computer), Thrym. Type start to play.",
   ]
 
-  expect room.head_count() == 1 and room.computer_count() == 1
+  expect room.person_count() == 1 and room.computer_count() == 1
   _ = room.take_messages()
   room.dismiss(:surt)
   expect room.heard_by(1)[0] == "Surt leaves."
