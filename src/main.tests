@@ -283,6 +283,8 @@ table Unfinished | start: Str | spaces: Int | reply: Str {
   longest        | "score"    | 251         | "Sorry: there's no game yet"
   just_too_long  | "score"    | 252         | "Sorry: that line is too long"
   far_too_long   | "score"    | 5000        | "Sorry: that line is too long"
+  longest_crlf   | "score\r"  | 251         | "Sorry: there's no game yet"
+  too_long_crlf  | "score\r"  | 5000        | "Sorry: that line is too long"
 }
 
 fn Unfinished.text(self) -> Text { " ".repeat(@spaces) + @start }

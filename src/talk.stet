@@ -7,11 +7,14 @@ import ./command
 import ./hall { Shared }
 import ./refusal { Refusal }
 import ./seat { GuestId }
+import ./sender { Sender }
 import ./stance { Misstep }
 
 const max_line_size = 256
-const max_batch_size = 64 << 10
 const max_silence = 60m  // People wait for their friends to arrive.
+
+// A line of this size is too long even if its last byte turns out to be part of a CRLF.
+const max_read_size = max_line_size + 2
 
 const greeting = """
   Welcome to Lakes in Giant Footprints.
@@ -46,64 +49,52 @@ fn Silence.time_left(edit self, is_playing: Bool) -> Duration {
   if is_playing { forever } else { @began + max_silence - Clock.monotonic() }
 }
 
-// Output that's waiting to share a write. A guest's lines are still obeyed after they hang up, so
-// this stands in for `Connection.send`, after whose failure a connection gives no more lines.
-type Output { batch: Text, is_cut_off: Bool = false }
-
-fn Output.flush(edit self, socket: net.Conn) fails listener.EndReason {
-  batch = replace(edit @batch, "")
-  if @is_cut_off or batch.is_empty() { return }
-  (outcome, _) = net.write_counted(socket, batch, options.write_timeout)
-  @is_cut_off = outcome is not :sent
-
-  // A guest who has stopped reading is dropped, unless they've closed their sending side.
-  if outcome is :timed_out and not has_hung_up(socket) { fail listener.EndReason.aborted }
-}
-
-fn has_hung_up(socket: net.Conn) -> Bool {
-  tasks.limit_waits(1ms, () => Net.wait_for_close(socket)) is :closed
-}
-
 pub fn handle_connection(edit connection: listener.Connection) {
   visit = Visit { guest: shared_state.change(Shared, (state, _) => state.admit()) }
-  var output = Output { batch: greeting }, silence = Silence(), is_too_long = false
+  var sender = Sender(greeting, options.write_timeout), silence = Silence()
   loop {
     outbox = shared_state.change(Shared, (state, _) => state.take_outbox(visit.guest))
-    output.batch.add(outbox.text)
-    can_wait = connection.buffered().has('\n') and output.batch.size < max_batch_size
-    if outbox.is_last or not can_wait { output.flush(connection.socket) }
+    sender.send(connection, outbox)
     if outbox.is_last { return }
 
-    is_playing = shared_state.read(Shared, state => state.is_playing(visit.guest))
-    connection.mark_idle()
-    line = tasks.limit_waits(
-      silence.time_left(is_playing),
-      () => connection.read_line_or(
-        max_line_size,
-        hall.output_added.derive(visit.guest),
-        () => shared_state.read(Shared, state => state.has_output(visit.guest)),
-      ),
-    ) catch :too_long {
-      // Drop only what has arrived, since skip_line would wait for the rest and send nothing.
-      connection.skip(connection.buffered().find_or_end('\n'))
-      is_too_long = true
-      continue
-    }
-
-    typed = line else continue
-    silence = Silence()
-    if is_too_long {
-      refuse(visit.guest, "that line is too long")
-    } else {
-      obey(visit.guest, typed)
-    }
-
-    is_too_long = false
+    line = read_line(edit connection, visit.guest, edit silence) else continue
+    obey(visit.guest, line)
   }
+}
+
+// Returns none if there may be something to send first. Fails with `:idle` if the silence runs out.
+fn read_line(
+  edit connection: listener.Connection,
+  guest: GuestId,
+  edit silence: Silence,
+) -> List<u8>? {
+  is_playing = shared_state.read(Shared, state => state.is_playing(guest))
+  connection.mark_idle()
+  line = tasks.limit_waits(
+    silence.time_left(is_playing),
+    () => connection.read_line_or(
+      max_read_size,
+      hall.output_added.derive(guest),
+      () => shared_state.read(Shared, state => state.has_output(guest)),
+    ),
+  ) catch :too_long {
+    shorten_line(edit connection)
+    return none
+  }
+
+  if line is not none { silence = Silence() }
+  line
+}
+
+// Drops the start of a very long line, and leaves enough that `obey` will refuse it once it ends.
+// `Connection.skip_line` would wait for that end, and nothing could be sent meanwhile.
+fn shorten_line(edit connection: listener.Connection) {
+  connection.skip(connection.buffered().find_or_end('\n') - max_read_size)
 }
 
 // People mistype, so a bad line doesn't end the connection, which would forfeit their game.
 fn obey(guest: GuestId, line: [u8]) {
+  if line.size > max_line_size { return refuse(guest, "that line is too long") }
   parsed = command.parse(line) catch mistake { return refuse(guest, mistake.reason) }
   order = parsed else return
   shared_state.change(Shared, (state, tx) => state.obey(edit tx, guest, order)) catch refusal {
