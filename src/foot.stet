@@ -34,6 +34,10 @@ const parts: List<Part> = [
   Part { ahead: 2, inward: 1, sinking: 1 },
 ]
 
+// How many squares the foot reaches ahead of its heel, and inward from it.
+pub const toe_reach = parts.map(part => part.ahead).max() else panic("a foot has no parts")
+pub const arch_reach = parts.map(part => part.inward).max() else panic("a foot has no parts")
+
 pub data Press { square: Square, sinking: Sinking }
 
 // The hollow that rules.txt draws, seen from a square: how far this foot would push it down.

@@ -1,5 +1,5 @@
 // One game: whose turn it is, which steps are allowed, and the score.
-import ./foot { Facing, Foot, Sole }
+import ./foot { Facing, Foot, Sole, arch_reach, toe_reach }
 import ./giant { Giant }
 import ./grid { Square, area }
 import ./plain { Plain }
@@ -83,14 +83,14 @@ pub fn Game.is_over(self) -> Bool {
 pub fn Game.mover(self) -> read Player { @players[@turn.mover] }
 
 // This giant is still there, and has no move left to make in round 12.
-pub spec fn Game.is_done_with(self, giant: Giant) -> Bool {
+pub spec fn Game.has_had_last_turn_spec(self, giant: Giant) -> Bool {
   @round() == 12 and any i, player in @players {
     player.giant == giant and not player.has_left and not turns.is_due(@players, @turn, i)
   }
 }
 
 pub fn Game.has_had_last_turn(self, giant: Giant) -> Bool {
-  claim result == @is_done_with(giant)
+  claim result == @has_had_last_turn_spec(giant)
 
   index = @players.find_where(player => player.giant == giant and not player.has_left)
   index is some(found) and @round() == turns.rounds and @turn.is_past(found)
@@ -194,11 +194,15 @@ pub fn Game.suggested_heel(self) -> Square {
   claim if @allows(g8, :north) { result == g8 }
 
   // There are 110 such places, and each of the others' six feet is in the way of 16 at most.
-  inland = @legal_heels(:north).filter(heel => {
-    1 <= grid.column(heel) < grid.side - 2 and 3 <= grid.row(heel) < grid.side - 1
-  })
-
+  inland = @legal_heels(:north).filter(is_first_step_inland)
   inland.min_by(heel => grid.distance(heel, g8)) else panic("there's nowhere to step")
+}
+
+// A first step is with the left foot, so with the toes north, its arch is to the east.
+fn is_first_step_inland(heel: Square) -> Bool {
+  (west, south) = (grid.column(heel), grid.row(heel))
+  (east, north) = (west + arch_reach, south - toe_reach)
+  0 < west and east < grid.side - 1 and 0 < north and south < grid.side - 1
 }
 
 // Returns the plain as the mover's step would leave it.
@@ -216,14 +220,10 @@ pub fn Game.step(edit self, heel: Square, facing: Facing) -> Rainfall? fails Mis
   claim succeeds == (old self).allows(heel, facing)
   claim if succeeds { (old self).would_leave(@plain, heel, facing) }
   claim if fails { identical(self, old self) }
-  claim @plain.ground.sum() == (old @plain).ground.sum()
 
-  // A step adds one footprint, which is the mover's, and is of the foot that didn't land last.
+  // The mover now stands on the new footprint, and on the one that they made last.
   claim if succeeds {
     @plain.footprints.last() is some(print)
-      and @plain.footprints == (old @plain).footprints + [print]
-      and print.maker == (old self).mover().giant
-      and print.sole.foot.side != (old self).mover().stance.planted?.foot.side
       and @players[(old @turn).mover].stance.planted == print.sole
       and @players[(old @turn).mover].stance.trailing == (old self).mover().stance.planted
   }

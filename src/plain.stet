@@ -56,15 +56,7 @@ pub fn Plain.stamp(edit self, maker: Giant, sole: Sole) {
   // No earth is made or lost.
   claim @ground.sum() == (old @ground).sum()
 
-  // Ground sinks only under the foot, and rises only beside it.
-  claim every square in 0..area {
-    if @ground[square] < (old @ground)[square] { sole.covers(square) }
-  }
-
-  claim every square in 0..area {
-    if @ground[square] > (old @ground)[square] { sole.borders(square) }
-  }
-
+  // Ground sinks only under the foot, and rises only beside it, each by just the right amount.
   claim is_pressed(old @ground, @ground, sole)
 
   // The new footprint is its maker's, and no earlier one is lost or changes hands.

@@ -44,7 +44,7 @@ pub type Room {
   claim every pub method {
     if old @game is some(was) and not @seats.is_empty() {
       every giant: Giant {
-        if was.is_done_with(giant) {
+        if was.has_had_last_turn_spec(giant) {
           any seat in @seats { seat.giant == giant }
         }
       }

@@ -7,8 +7,10 @@ pub fn Room.leave(edit self, guest: GuestId) {
   claim if is_last { @seats.is_empty() and @game is none }
 
   // After their last turn, going is just a plain handover.
-  spec is_done = old @game is some(was)
-    and any seat in old @seats { seat.belongs_to(guest) and was.is_done_with(seat.giant) }
+  spec is_done = old @game is some(was) and any seat in old @seats {
+    seat.belongs_to(guest) and was.has_had_last_turn_spec(seat.giant)
+  }
+
   claim if is_done and not is_last {
     identical(@game, old @game)
       and @turn_began == old @turn_began
