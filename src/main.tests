@@ -3,8 +3,11 @@ import net
 import tasks
 import server/scenarios { checkpoint, close, send_sigterm, wait, write_bytes }
 
-fn with_server(scenario: fn()) {
-  scenarios.run(main, settings: ["--listen", "127.0.0.1:8090"], scenario)
+// Without a `turn_time`, the server uses its own default.
+fn with_server(turn_time: Duration? = none, scenario: fn()) {
+  var settings: List<Text> = ["--listen", "127.0.0.1:8090"]
+  if turn_time is some(time) { settings += ["--turn-time", "{time}"] }
+  scenarios.run(main, settings: settings.map(word => word[..]), scenario)
 }
 
 // Sends text on the named connection, which stays open, and returns what arrives within a second.
@@ -90,6 +93,18 @@ fn start_game(players: [Str]) {
   for player in players[1..] { _ = receive(player) }
 }
 
+// Returns whose turn this is if nobody has left, counting a game's turns from 0. Each round is
+// opened by the next player along.
+fn mover_on(turn: Int, players: [Str]) -> Text {
+  (rounds_done, place_in_round) = (turn / players.size, turn % players.size)
+  players[(rounds_done + place_in_round) % players.size]
+}
+
+// The players pass this many turns, from the start of their game.
+fn pass_turns(players: [Str], count: Int) {
+  for turn in 0..count { _ = send(mover_on(turn, players), "pass\n") }
+}
+
 test "a game needs two players, and takes no more once it has started" with scenarios {
   with_server(() => {
     _ = send("a", "join\n")
@@ -122,7 +137,7 @@ test "two players play to the end, and can play again" with scenarios {
 
     var transcript = receive("a")
     for turn in 2..24 {
-      is_surts = turn % 4 is 0 | 3
+      is_surts = mover_on(turn, ["a", "b"]) == "a"
       if not is_surts { _ = send("b", "pass\n") }
       transcript.add(send("a", if is_surts { "pass\n" } else { "" }))
     }
@@ -172,7 +187,7 @@ test "a slow player's turn is passed, however much they look around" with scenar
 }
 
 test "silence disconnects an onlooker, but not a player in a long game" with scenarios {
-  scenarios.run(main, settings: ["--listen", "127.0.0.1:8090", "--turn-time", "2h"], () => {
+  with_server(turn_time: 2h, () => {
     start_game(["a", "b"])
     _ = send("c", "rooms\n")
     wait(61m)
@@ -182,7 +197,7 @@ test "silence disconnects an onlooker, but not a player in a long game" with sce
 }
 
 test "a player who waited over an hour for a rival keeps their seat after the game" with scenarios {
-  scenarios.run(main, settings: ["--listen", "127.0.0.1:8090", "--turn-time", "2h"], () => {
+  with_server(turn_time: 2h, () => {
     start_game(["a", "b"])
     wait(61m)
     _ = send("a", "leave\n")
@@ -195,13 +210,9 @@ type Ending = last_move | time_out | departure
 test "the hour of silence runs from a game's end, or from any later line" with scenarios {
   (turn_time, ending) = (each(20m, 2h), each(Ending.all))
   later_line = each(none, some("\n"), some("rooms\n"), some("x".repeat(300) + "\n"))
-  settings = ["--listen", "127.0.0.1:8090", "--turn-time", "{turn_time}"]
-  scenarios.run(main, settings: settings, () => {
+  with_server(turn_time, () => {
     start_game(["a", "b"])
-    for turn in 0..23 {
-      _ = send(if turn % 4 is 0 | 3 { "a" } else { "b" }, "pass\n")
-    }
-
+    pass_turns(["a", "b"], 23)
     wait(turn_time - 1m)
     match ending {
       :last_move => _ = send("a", "pass\n")
@@ -238,7 +249,7 @@ test "when a step races with two players leaving, the round still has one storm"
 }
 
 test "games in which nobody speaks all come to an end" with scenarios {
-  scenarios.run(main, settings: ["--listen", "127.0.0.1:8090", "--turn-time", "10s"], () => {
+  with_server(turn_time: 10s, () => {
     for player in ["c", "d"] { _ = send(player, "join fen\n") }
     start_game(["a", "b"])
     _ = send("c", "start\n")
@@ -263,7 +274,7 @@ test "a player can pause partway through a line, and then finish it" with scenar
 }
 
 test "a line that's finished after its turn ran out is obeyed as things then stand" with scenarios {
-  scenarios.run(main, settings: ["--listen", "127.0.0.1:8090", "--turn-time", "90s"], () => {
+  with_server(turn_time: 90s, () => {
     start_game(["a", "b"])
     _ = send("a", "sco")
     wait(100s)
@@ -291,7 +302,7 @@ fn Unfinished.text(self) -> Text { " ".repeat(@spaces) + @start }
 
 test "a player with an unfinished line sits through a game as a silent one does" with scenarios {
   (unfinished, turn_of_typing, is_finished) = (each(Unfinished.all), each(0..3), each(true, false))
-  scenarios.run(main, settings: ["--listen", "127.0.0.1:8090", "--turn-time", "2h"], () => {
+  with_server(turn_time: 2h, () => {
     for player in ["a", "b"] { _ = send(player, "join\n") }
 
     // Thrym types before the game, on Surt's turn or on their own, and hears all that follows.
@@ -539,7 +550,7 @@ test "when people race a summons for the last seats, the people get them" with s
 }
 
 test "computer giants play a whole game by themselves, and none runs out of time" with scenarios {
-  scenarios.run(main, settings: ["--listen", "127.0.0.1:8090", "--turn-time", "1s"], () => {
+  with_server(turn_time: 1s, () => {
     var seen = send("a", "join\nsummon easy\nsummon medium\nsummon hard\nstart\n")
     for _ in 0..30 {
       wait(1s)
@@ -632,7 +643,7 @@ test "when the last person hands over, the room empties with its game" with scen
 }
 
 test "a handover leaves the mover's clock running" with scenarios {
-  scenarios.run(main, settings: ["--listen", "127.0.0.1:8090", "--turn-time", "4s"], () => {
+  with_server(turn_time: 4s, () => {
     for player in ["a", "b", "c"] { _ = send(player, "join fen\n") }
     began = checkpoint().at
     _ = send("a", "start\n")
@@ -758,10 +769,7 @@ test "however a player goes after their last turn, the computer takes over" with
   going = each(Going.all)
   with_server(() => {
     start_game(["a", "b"])
-    for turn in 0..23 {
-      _ = send(if turn % 4 is 0 | 3 { "a" } else { "b" }, "pass\n")
-    }
-
+    pass_turns(["a", "b"], 23)
     _ = receive("a")
     match going {
       :leaves => expect send("b", "leave\n") == "You leave the room.\n"
@@ -783,7 +791,11 @@ test "the computer takes over from a player who's dropped after their last turn"
     deaf.add("join\nstart\n")
     for turn in 0..23 {
       _ = receive("a")
-      if turn % 4 is 0 | 3 { _ = send("a", "pass\n") } else { deaf.add("pass\n") }
+      if mover_on(turn, ["a", "deaf"]) == "a" {
+        _ = send("a", "pass\n")
+      } else {
+        deaf.add("pass\n")
+      }
     }
 
     deaf.add("rules\n".repeat(500))
@@ -798,7 +810,7 @@ test "when the last pass races with everyone else's going, nobody forfeits" with
   with_server(() => {
     players = ["a", "b", "c"]
     start_game(players)
-    for turn in 0..35 { _ = send(players[(turn / 3 + turn) % 3], "pass\n") }
+    pass_turns(players, 35)
     _ = receive("b")
     orders = [("a", "quit\n"), ("b", "pass\n"), ("c", "leave\n")]
     replies = simulate(only: [], () => tasks.map(orders, order => send(order.0, order.1)))
@@ -883,10 +895,7 @@ test "a player who goes after their last turn can only come back as another gian
   with_server(() => {
     for player in ["a", "b"] { _ = send(player, "join fen\n") }
     _ = send("a", "start\n")
-    for turn in 0..22 {
-      _ = send(if turn % 4 is 0 | 3 { "a" } else { "b" }, "pass\n")
-    }
-
+    pass_turns(["a", "b"], 22)
     expect send("b", "pass\nleave\n")
       .ends_with("Round 12 of 12: Surt to step.\nYou leave the room.\n")
     expect send("b", "join fen\n")
