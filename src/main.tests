@@ -1,33 +1,61 @@
-// These tests run the real main on a simulated network and clock.
+// A scene runs the real main on a simulated network and clock. This file has what scenes share, and
+// those on starting and stopping the server. The rest are in scenes/, by subject.
 import net
 import tasks
 import server/scenarios { checkpoint, close, send_sigterm, wait, write_bytes }
 
+pub const too_many_joins =
+  "Sorry: too many have joined that room just now. Try again in a minute.\n"
+
+pub const not_seated = "Sorry: you aren't in a room. Type join.\n"
+pub const no_game = "Sorry: there's no game yet. Type start when everyone is here.\n"
+
+pub fn alone(giant: Str) -> Text {
+  "Here: {giant}. Waiting for another player.\nType summon to play against the computer.\n"
+}
+
 // Without a `turn_time`, the server uses its own default.
-fn with_server(turn_time: Duration? = none, scenario: fn()) {
+pub fn with_server(turn_time: Duration? = none, scenario: fn()) {
   var settings: List<Text> = ["--listen", "127.0.0.1:8090"]
   if turn_time is some(time) { settings += ["--turn-time", "{time}"] }
   scenarios.run(main, settings: settings.map(word => word[..]), scenario)
 }
 
 // Sends text on the named connection, which stays open, and returns what arrives within a second.
-fn send(connection: Str, text: Str) -> Text {
+pub fn send(connection: Str, text: Str) -> Text {
   write_bytes(connection, text, 1s).bytes().utf8_lossy()
 }
 
-fn receive(connection: Str) -> Text { send(connection, "") }
+pub fn receive(connection: Str) -> Text { send(connection, "") }
 
-fn alone(giant: Str) -> Text {
-  "Here: {giant}. Waiting for another player.\nType summon to play against the computer.\n"
+// Seats the named connections in order, starts their game, and discards what they've been sent.
+pub fn start_game(players: [Str]) {
+  for player in players { _ = send(player, "join\n") }
+  _ = send(players[0], "start\n")
+  for player in players[1..] { _ = receive(player) }
 }
 
-test "a player is greeted, and can quit" with scenarios {
-  with_server(() => {
-    expect receive("a").starts_with("Welcome to Lakes in Giant Footprints.\n")
-    reply = write_bytes("a", "quit\r\n", 1s)
-    expect reply.bytes() == "Goodbye.\n"
-    expect reply.is_closed()
-  })
+// Returns whose turn this is if nobody has left, counting a game's turns from 0. Each round is
+// opened by the next player along.
+pub fn mover_on(turn: Int, players: [Str]) -> Text {
+  (rounds_done, place_in_round) = (turn / players.size, turn % players.size)
+  players[(rounds_done + place_in_round) % players.size]
+}
+
+// The players pass this many turns, from the start of their game.
+pub fn pass_turns(players: [Str], count: Int) {
+  for turn in 0..count { _ = send(mover_on(turn, players), "pass\n") }
+}
+
+// The people pass until the game is over. Returns what the first of them saw.
+pub fn pass_to_the_end(people: [Str]) -> Text {
+  var seen = ""
+  while not seen.contains("Game over") {
+    for other in people[1..] { _ = send(other, "pass\n") }
+    seen.add(send(people[0], "pass\n"))
+  }
+
+  seen
 }
 
 test "a shutdown says goodbye, and doesn't wait for an idle player" with scenarios {
@@ -39,25 +67,6 @@ test "a shutdown says goodbye, and doesn't wait for an idle player" with scenari
     elapsed_ms = checkpoint().at - since.at
     expect elapsed_ms < 1000
     expect receive("a") == "The server is shutting down. Goodbye.\n"
-  })
-}
-
-test "a bad line is refused, and the connection carries on" with scenarios {
-  with_server(() => {
-    _ = receive("a")
-    expect send("a", "dance\n\n{"x".repeat(5000)}\nleave\n").lines() == [
-      "Sorry: that isn't a command. Type help for the list.",
-      "Sorry: that line is too long.",
-      "Sorry: you aren't in a room. Type join.",
-    ]
-  })
-}
-
-test "a web page can't post commands" with scenarios {
-  with_server(() => {
-    _ = send("a", "join\n")
-    _ = send("browser", "POST / HTTP/1.1\r\nHost: localhost\r\n\r\njoin\n")
-    expect receive("a") == ""
   })
 }
 
@@ -84,25 +93,6 @@ test "of five who join at once, four get a giant each" with scenarios {
       expect replies.count(reply => reply.starts_with(start)) == 1
     }
   })
-}
-
-// Seats the named connections in order, starts their game, and discards what they've been sent.
-fn start_game(players: [Str]) {
-  for player in players { _ = send(player, "join\n") }
-  _ = send(players[0], "start\n")
-  for player in players[1..] { _ = receive(player) }
-}
-
-// Returns whose turn this is if nobody has left, counting a game's turns from 0. Each round is
-// opened by the next player along.
-fn mover_on(turn: Int, players: [Str]) -> Text {
-  (rounds_done, place_in_round) = (turn / players.size, turn % players.size)
-  players[(rounds_done + place_in_round) % players.size]
-}
-
-// The players pass this many turns, from the start of their game.
-fn pass_turns(players: [Str], count: Int) {
-  for turn in 0..count { _ = send(mover_on(turn, players), "pass\n") }
 }
 
 test "a game needs two players, and takes no more once it has started" with scenarios {
@@ -173,68 +163,6 @@ test "a game goes on without a player who drops out, until one is left" with sce
   })
 }
 
-test "a slow player's turn is passed, however much they look around" with scenarios {
-  with_server(() => {
-    start_game(["a", "b"])
-    wait(290s)
-    _ = send("a", "map\ntry g8 n\nstep g1 n\n")
-    expect receive("b") == ""
-    wait(10s)
-    expect receive("b").starts_with("Surt runs out of time, and stands still.\n")
-    wait(290s)
-    expect send("b", "pass\n").starts_with("Thrym stands still.\n")
-  })
-}
-
-test "silence disconnects an onlooker, but not a player in a long game" with scenarios {
-  with_server(turn_time: 2h, () => {
-    start_game(["a", "b"])
-    _ = send("c", "rooms\n")
-    wait(61m)
-    expect receive("c") == "You've been silent for too long. Goodbye.\n"
-    expect send("a", "pass\n").ends_with("Round 1 of 12: Thrym to step.\n")
-  })
-}
-
-test "a player who waited over an hour for a rival keeps their seat after the game" with scenarios {
-  with_server(turn_time: 2h, () => {
-    start_game(["a", "b"])
-    wait(61m)
-    _ = send("a", "leave\n")
-    expect receive("b").ends_with("Thrym wins!\n" + alone("Thrym"))
-  })
-}
-
-type Ending = last_move | time_out | departure
-
-test "the hour of silence runs from a game's end, or from any later line" with scenarios {
-  (turn_time, ending) = (each(20m, 2h), each(Ending.all))
-  later_line = each(none, some("\n"), some("rooms\n"), some("x".repeat(300) + "\n"))
-  with_server(turn_time, () => {
-    start_game(["a", "b"])
-    pass_turns(["a", "b"], 23)
-    wait(turn_time - 1m)
-    match ending {
-      :last_move => _ = send("a", "pass\n")
-      :time_out => wait(1m)
-      :departure => close("a")
-    }
-
-    expect receive("b").contains("Game over")
-    if later_line is some(line) {
-      wait(30m)
-      _ = send("b", line)
-    }
-
-    // Other people's comings and goings make no difference.
-    wait(59m)
-    _ = send("c", "join\n")
-    expect receive("b").ends_with("Type start to play.\n")
-    wait(2m)
-    expect receive("b").ends_with("You've been silent for too long. Goodbye.\n")
-  })
-}
-
 test "when a step races with two players leaving, the round still has one storm" with scenarios {
   with_server(() => {
     start_game(["a", "b", "c", "d"])
@@ -247,110 +175,6 @@ test "when a step races with two players leaving, the round still has one storm"
     expect send("a", "score\n").ends_with("Round 2 of 12: Thrym to step.\n")
   })
 }
-
-test "games in which nobody speaks all come to an end" with scenarios {
-  with_server(turn_time: 10s, () => {
-    for player in ["c", "d"] { _ = send(player, "join fen\n") }
-    start_game(["a", "b"])
-    _ = send("c", "start\n")
-    wait(24 * 11s)  // The timer looks once a second.
-    for player in ["a", "c"] {
-      seen = receive(player)
-      expect seen.count("runs out of time") == 24 and seen.count("\nStorm ") == 12
-      expect seen.count("Game over: Surt and Thrym share the win.") == 1
-    }
-  })
-}
-
-test "a player can pause partway through a line, and then finish it" with scenarios {
-  with_server(() => {
-    start_game(["a", "b"])
-    _ = send("a", "step g8")
-    wait(90s)
-    for seen in [send("a", " north\n"), receive("b")] {
-      expect seen.starts_with("Surt stamps: left heel on g8, toes north.\n")
-    }
-  })
-}
-
-test "a line that's finished after its turn ran out is obeyed as things then stand" with scenarios {
-  with_server(turn_time: 90s, () => {
-    start_game(["a", "b"])
-    _ = send("a", "sco")
-    wait(100s)
-    for player in ["a", "b"] {
-      expect receive(player).starts_with("Surt runs out of time, and stands still.\n")
-    }
-
-    expect send("a", "re\n") == "Score: Surt 0, Thrym 0\nRound 1 of 12: Thrym to step.\n"
-  })
-}
-
-// The start of a line, and the reply once it's finished outside a game.
-table Unfinished | start: Str | spaces: Int | reply: Str {
-  nothing        | ""         | 0           | ""
-  short          | "sco"      | 0           | "Sorry: that isn't a command"
-  before_its_lf  | "score\r"  | 0           | "Sorry: there's no game yet"
-  longest        | "score"    | 251         | "Sorry: there's no game yet"
-  just_too_long  | "score"    | 252         | "Sorry: that line is too long"
-  far_too_long   | "score"    | 5000        | "Sorry: that line is too long"
-  longest_crlf   | "score\r"  | 251         | "Sorry: there's no game yet"
-  too_long_crlf  | "score\r"  | 5000        | "Sorry: that line is too long"
-}
-
-fn Unfinished.text(self) -> Text { " ".repeat(@spaces) + @start }
-
-test "a player with an unfinished line sits through a game as a silent one does" with scenarios {
-  (unfinished, turn_of_typing, is_finished) = (each(Unfinished.all), each(0..3), each(true, false))
-  with_server(turn_time: 2h, () => {
-    for player in ["a", "b"] { _ = send(player, "join\n") }
-
-    // Thrym types before the game, on Surt's turn or on their own, and hears all that follows.
-    news = ["The giants come", "Surt runs out of time", "Thrym runs out of time"]
-    for turn, start in news {
-      if turn == turn_of_typing { expect send("b", unfinished.text()) == "" }
-      if turn == 0 { _ = send("a", "start\n") } else { wait(2h + 1m) }
-      expect receive("b").starts_with(start)
-    }
-
-    close("a")
-    expect receive("b").contains("Game over: Thrym wins!")
-    wait(59m)
-    if is_finished {
-      reply = send("b", "\nrooms\n")
-      expect reply.starts_with(unfinished.reply) and reply.ends_with("plain: 1 waiting\n")
-      expect reply.lines().size == if unfinished is :nothing { 1 } else { 2 }
-    } else {
-      expect receive("b") == ""
-      wait(2m)
-      expect receive("b") == "You've been silent for too long. Goodbye.\n"
-    }
-  })
-}
-
-test "an unfinished line neither shortens nor lengthens the hour of silence" with scenarios {
-  (unfinished, pause) = (each(Unfinished.all), each(0m, 30m, 58m))
-  with_server(() => {
-    _ = send("a", "rooms\n")
-    wait(pause)
-    expect send("a", unfinished.text()) == ""
-    wait(59m - pause)
-    expect receive("a") == ""
-    wait(2m)
-    expect receive("a") == "You've been silent for too long. Goodbye.\n"
-  })
-}
-
-test "a shutdown says goodbye to a player with an unfinished line" with scenarios {
-  unfinished = each(Unfinished.all)
-  with_server(() => {
-    _ = send("a", "join\n" + unfinished.text())
-    send_sigterm()
-    expect receive("a") == "The server is shutting down. Goodbye.\n"
-  })
-}
-
-const too_many_joins = "Sorry: too many have joined that room just now. Try again in a minute.\n"
 
 test "a room takes ten joins in a minute, from all connections together" with scenarios {
   with_server(() => {
@@ -595,8 +419,6 @@ test "when people pass, look and leave at once, each computer giant moves once" 
   })
 }
 
-const not_seated = "Sorry: you aren't in a room. Type join.\n"
-
 test "a person who hands over is free to go, and the computer takes their turn" with scenarios {
   with_server(() => {
     for player in ["a", "b"] { _ = send(player, "join fen\n") }
@@ -642,24 +464,6 @@ test "when the last person hands over, the room empties with its game" with scen
   })
 }
 
-test "a handover leaves the mover's clock running" with scenarios {
-  with_server(turn_time: 4s, () => {
-    for player in ["a", "b", "c"] { _ = send(player, "join fen\n") }
-    began = checkpoint().at
-    _ = send("a", "start\n")
-    _ = receive("c")
-    wait(3s - Duration.from_ms(checkpoint().at - began))
-    expect send("c", "handover easy\n") == "You leave the room.\n"
-    expect receive("a") == "Wade (easy computer) takes over.\n"
-
-    wait(2s)
-    seen = receive("a")
-    expect checkpoint().at - began <= 6000
-    expect seen.starts_with("Surt runs out of time, and stands still.\n")
-    expect seen.ends_with("Round 1 of 12: Thrym to step.\n")
-  })
-}
-
 test "a giant that's handed over hasn't left, however its person goes" with scenarios {
   then = each("", "leave\n", "quit\n")
   with_server(() => {
@@ -671,17 +475,6 @@ test "a giant that's handed over hasn't left, however its person goes" with scen
     expect send("a", "score\n")
       == "Score: Surt 0, Thrym 0, Wade 0 (left)\nRound 1 of 12: Surt to step.\n"
   })
-}
-
-// The people pass until the game is over. Returns what the first of them saw.
-fn pass_to_the_end(people: [Str]) -> Text {
-  var seen = ""
-  while not seen.contains("Game over") {
-    for other in people[1..] { _ = send(other, "pass\n") }
-    seen.add(send(people[0], "pass\n"))
-  }
-
-  seen
 }
 
 test "a giant that's handed over keeps its place in joining order" with scenarios {
@@ -742,24 +535,6 @@ test "when everyone hands over at once, no room is left" with scenarios {
     }
 
     expect send("a", "join\n").ends_with(alone("Surt"))
-  })
-}
-
-test "a player who doesn't read for a minute is dropped, but is obeyed if they had hung up"
-    with scenarios {
-  has_hung_up = each(false, true)
-  with_server(() => {
-    _ = send("a", "join\n")
-    deaf = net.connect("127.0.0.1", 8090)
-    deaf.add("join\nstart\n" + "rules\n".repeat(500) + "handover\n")
-    if has_hung_up { Net.shutdown(deaf) }
-    _ = receive("a")
-    wait(55s)
-    expect receive("a") == ""
-    wait(10s)
-    expect receive("a").lines()[0]
-      == if has_hung_up { "Thrym (medium computer) takes over." } else { "Thrym leaves." }
-    Net.close(deaf)
   })
 }
 
@@ -831,8 +606,6 @@ test "a full or busy room's refusal says how to find another" with scenarios {
     expect send("e", "join {room}\n") == "Sorry: that room is in the middle of a game. " + advice
   })
 }
-
-const no_game = "Sorry: there's no game yet. Type start when everyone is here.\n"
 
 // Surt steps to g8 north, and Thrym passes twice. Returns what Surt sees up to their next prompt.
 fn reach_second_step() -> Text {
