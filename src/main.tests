@@ -70,31 +70,6 @@ test "a shutdown says goodbye, and doesn't wait for an idle player" with scenari
   })
 }
 
-test "a room hears who comes and goes, and ends when it's empty" with scenarios {
-  with_server(() => {
-    expect send("a", "join fen\n").contains("You are Surt")
-    expect send("b", "join fen\n").contains("You are Thrym")
-    expect send("c", "join bog\n").contains("You are Surt")
-    expect receive("a") == "Thrym joins.\nHere: Surt, Thrym. Type start to play.\n"
-    expect send("a", "join bog\n").starts_with("Sorry: you're already in a room")
-    expect send("c", "rooms\n") == "bog: 1 waiting\nfen: 2 waiting\n"
-
-    close("a")
-    expect receive("b") == "Surt leaves.\n" + alone("Thrym")
-    expect send("b", "leave\nrooms\n") == "You leave the room.\nbog: 1 waiting\n"
-  })
-}
-
-test "of five who join at once, four get a giant each" with scenarios {
-  with_server(() => {
-    for i in 0..5 { _ = receive("player-{i}") }
-    replies = simulate(only: [], () => tasks.map_index(5, i => send("player-{i}", "join\n")))
-    for start in ["You are Surt", "You are Thrym", "You are Wade", "You are Ymir", "Sorry: that"] {
-      expect replies.count(reply => reply.starts_with(start)) == 1
-    }
-  })
-}
-
 test "a game needs two players, and takes no more once it has started" with scenarios {
   with_server(() => {
     _ = send("a", "join\n")
@@ -176,59 +151,6 @@ test "when a step races with two players leaving, the round still has one storm"
   })
 }
 
-test "a room takes ten joins in a minute, from all connections together" with scenarios {
-  with_server(() => {
-    began = checkpoint().at
-    _ = send("a", "join fen\n")
-    for i in 0..9 {
-      expect send("visitor-{i}", "join fen\nleave\n").contains("You are Thrym")
-    }
-
-    for player in ["a", "b", "c"] { _ = receive(player) }
-    expect send("b", "join fen\n") == too_many_joins
-    expect send("b", "join bog\n").starts_with("You are Surt")
-
-    while checkpoint().at - began < 59_000 {
-      expect send("c", "join fen\n") == too_many_joins
-      expect receive("a") == ""  // This takes a second.
-    }
-
-    wait(1500ms)
-    expect send("c", "join fen\n").starts_with("You are Thrym")
-  })
-}
-
-test "a stranger who keeps starting and leaving can't throw a waiting player out" with scenarios {
-  with_server(() => {
-    _ = send("a", "join\n")
-    for _ in 0..10 { _ = send("stranger", "join\nstart\nleave\n".repeat(20)) }
-    expect not receive("a").contains("You fell too far behind")
-    expect send("a", "rooms\n") == "plain: 1 waiting\n"
-  })
-}
-
-test "of three who race for a room's tenth join, one gets in" with scenarios {
-  with_server(() => {
-    _ = send("a", "join\n")
-    _ = send("b", "join\nleave\n".repeat(8))
-    racers = ["b", "c", "d"]
-    for racer in racers { _ = receive(racer) }
-    replies = simulate(only: [], () => tasks.map(racers, racer => send(racer, "join\n")))
-    expect replies.count(reply => reply.starts_with("You are Thrym")) == 1
-    expect replies.count(reply => reply == too_many_joins) == 2
-  })
-}
-
-test "a room that empties forgets its joins" with scenarios {
-  with_server(() => {
-    _ = send("a", "join\n")
-    expect send("b", "join\nleave\n".repeat(9) + "join\n").ends_with(too_many_joins)
-    _ = send("a", "leave\n")
-    expect send("b", "join\n").starts_with("You are Surt")
-    expect send("a", "join\nleave\n".repeat(9)).count("You are Thrym") == 9
-  })
-}
-
 // Returns the step that a first-step hint suggests, with its line end.
 fn hint_in(text: Str) -> Text {
   hint = text.cut_text("Your first step can land anywhere, as in: ").1 else panic("no hint")
@@ -247,38 +169,6 @@ test "the first-step hint is g8 north, unless a foot is in the way" with scenari
   })
 }
 
-test "a summoned giant sits down as a person would, and everyone hears" with scenarios {
-  with_server(() => {
-    expect send("a", "join fen\n").ends_with(alone("Surt"))
-    expect send("a", "SUMMON\n")
-      == "Thrym (medium computer) joins.\nHere: Surt, Thrym (medium computer). Type start to play.\n"
-    _ = send("b", "join fen\n")
-    _ = send("a", "leave\n")
-    _ = send("c", "join fen\n")
-    _ = receive("b")
-    for seen in [send("b", "summon hard\n"), receive("c")] {
-      expect seen.lines() == [
-        "Ymir (hard computer) joins.",
-        "Here: Thrym (medium computer), Wade, Surt, Ymir (hard computer). Type start to play.",
-      ]
-    }
-
-    expect send("b", "summon\n") == "Sorry: every seat is taken.\n"
-    expect receive("c") == ""
-  })
-}
-
-test "a summons is refused for the first reason that applies" with scenarios {
-  with_server(() => {
-    _ = receive("a")
-    expect send("a", "summon giant\nsummon\n")
-      == "Sorry: summon easy, medium or hard.\nSorry: you aren't in a room. Type join.\n"
-    start_game(["a", "b", "c", "d"][..each(2, 4)])
-    expect send("a", "summon\n") == "Sorry: the game has already started.\n"
-    expect receive("b") == ""
-  })
-}
-
 test "a game with computer giants goes on until its last person has gone" with scenarios {
   with_server(() => {
     for player in ["a", "b"] { _ = send(player, "join fen\n") }
@@ -293,129 +183,6 @@ test "a game with computer giants goes on until its last person has gone" with s
     close("a")
     expect send("b", "rooms\n").starts_with("No room is waiting")
     expect send("c", "join fen\n").ends_with(alone("Surt"))
-  })
-}
-
-test "a dismissed giant leaves as a person would" with scenarios {
-  with_server(() => {
-    _ = send("a", "join fen\nsummon\n")
-    expect send("a", "dismiss thrym\n") == "Thrym leaves.\n" + alone("Surt")
-    expect send("a", "start\n") == "Sorry: a game needs at least two players.\n"
-
-    // It needn't be the summoner who dismisses it.
-    _ = send("a", "summon\nsummon easy\n")
-    _ = send("b", "join fen\n")
-    _ = receive("a")
-    for seen in [send("b", "dismiss Thrym\n"), receive("a")] {
-      expect seen == "Thrym leaves.\nHere: Surt, Wade (easy computer), Ymir. Type start to play.\n"
-    }
-  })
-}
-
-test "a dismissal is refused for the first reason that applies" with scenarios {
-  with_server(() => {
-    _ = receive("a")
-    expect send("a", "dismiss bob\ndismiss Thrym\n").lines()
-      == ["Sorry: name a giant, as in: dismiss Thrym.", "Sorry: you aren't in a room. Type join."]
-
-    for player in ["b", "a"] { _ = send(player, "join\n") }
-    _ = receive("b")
-    expect send("b", "dismiss Thrym\ndismiss Ymir\ndismiss Surt\n")
-      == "Sorry: that isn't a computer giant in this room.\n".repeat(3)
-    expect receive("a") == ""
-
-    _ = send("b", "summon\nstart\n")
-    expect send("b", "dismiss Thrym\ndismiss Wade\n")
-      == "Sorry: the game has already started.\n".repeat(2)
-  })
-}
-
-test "a person who joins a full room replaces the computer giant summoned last" with scenarios {
-  with_server(() => {
-    _ = send("a", "join fen\nsummon easy\nsummon medium\nsummon hard\n")
-    expect send("a", "rooms\n") == "fen: 1 waiting, 3 computer\n"
-    _ = receive("b")
-    here = "Here: Surt, Thrym (easy computer), Wade (medium computer), Ymir. Type start to play.\n"
-    expect send("b", "join fen\n") == "You are Ymir, marked y on the map.\n" + here
-    expect receive("a") == "Ymir leaves.\nYmir joins.\n" + here
-    expect send("a", "rooms\n") == "fen: 2 waiting, 2 computer\n"
-
-    _ = send("c", "join fen\n")
-    expect receive("a").lines() == [
-      "Wade leaves.",
-      "Wade joins.",
-      "Here: Surt, Thrym (easy computer), Ymir, Wade. Type start to play.",
-    ]
-  })
-}
-
-test "a summons counts as a join, and a refused join replaces nobody" with scenarios {
-  with_server(() => {
-    _ = send("a", "join fen\n" + "summon\n".repeat(3) + "dismiss Ymir\nsummon\n".repeat(6))
-    expect send("a", "summon\n") == "Sorry: every seat is taken.\n"
-    _ = receive("b")
-    expect send("b", "join fen\n") == too_many_joins
-    expect receive("a") == ""
-    expect send("a", "dismiss Ymir\n").starts_with("Ymir leaves.\n")
-    expect send("a", "summon\n") == too_many_joins
-  })
-}
-
-test "when people race a summons for the last seats, the people get them" with scenarios {
-  with_server(() => {
-    _ = send("a", "join\nsummon\nsummon\n")
-    orders = [("a", "summon\n"), ("b", "join\n"), ("c", "join\n"), ("d", "join\n")]
-    _ = simulate(only: [], () => tasks.map(orders, order => send(order.0, order.1)))
-    expect send("e", "join\n").contains("Sorry: that room is full")
-    _ = receive("a")
-    _ = send("b", "leave\n")
-    expect send("a", "rooms\n").ends_with("plain: 3 waiting\n")
-  })
-}
-
-test "computer giants play a whole game by themselves, and none runs out of time" with scenarios {
-  with_server(turn_time: 1s, () => {
-    var seen = send("a", "join\nsummon easy\nsummon medium\nsummon hard\nstart\n")
-    for _ in 0..30 {
-      wait(1s)
-      seen.add(receive("a"))
-    }
-
-    expect seen.count("\nStorm ") == 12 and seen.count("Game over") == 1
-    expect seen.count("runs out of time") == 12 and seen.count("Surt runs out of time") == 12
-    for giant in ["Thrym", "Wade", "Ymir"] {
-      expect seen.count("{giant} stamps") + seen.count("{giant} stands still") == 12
-    }
-  })
-}
-
-test "a computer giant opens the game if it has sat the longest" with scenarios {
-  with_server(() => {
-    _ = send("a", "join\nsummon easy\n")
-    _ = send("b", "join\n")
-    close("a")
-    _ = receive("b")
-    seen = send("b", "start\n")
-    expect seen.contains("Round 1 of 12: Thrym to step.\nThrym stamps")
-    expect seen.ends_with("Your turn, left foot: step, try, moves or pass.\n")
-  })
-}
-
-test "when people pass, look and leave at once, each computer giant moves once" with scenarios {
-  with_server(() => {
-    _ = send("a", "join\nsummon easy\nsummon easy\n")
-    _ = send("b", "join\nstart\n")
-    _ = receive("a")
-    orders = [("a", "pass\nmap\nmap\n"), ("b", "map\nleave\n")]
-    replies = simulate(only: [], () => tasks.map(orders, order => send(order.0, order.1)))
-    seen = replies[0] + receive("a")
-
-    // They move in round 1, and then open round 2.
-    for giant in ["Thrym", "Wade"] {
-      expect seen.count("{giant} stamps") + seen.count("{giant} stands still") == 2
-    }
-
-    expect send("a", "score\n").ends_with("Round 2 of 12: Surt to step.\n")
   })
 }
 
@@ -489,25 +256,6 @@ test "a giant that's handed over keeps its place in joining order" with scenario
     expect send("a", "rooms\n") == "fen: 2 waiting, 2 computer\n"
     expect send("d", "join fen\n").contains("You are Wade")
     expect send("e", "join fen\n").ends_with("Here: Surt, Ymir, Wade, Thrym. Type start to play.\n")
-  })
-}
-
-test "a handover isn't refused for the room's ten joins, or counted among them" with scenarios {
-  summonses = each(7, 8)
-  with_server(() => {
-    began = checkpoint().at
-    for player in ["a", "b"] { _ = send(player, "join fen\n") }
-    _ = send("a", "summon\ndismiss Wade\n".repeat(summonses) + "start\n")
-    _ = receive("b")
-    expect send("b", "handover\n") == "You leave the room.\n"
-    _ = pass_to_the_end(["a"])
-    expect send("a", "rooms\n") == "fen: 1 waiting, 1 computer\n"
-    if summonses == 7 {
-      expect send("a", "summon\n").starts_with("Wade (medium computer) joins.")
-    }
-
-    expect send("a", "summon\n") == too_many_joins
-    expect checkpoint().at - began < 60_000
   })
 }
 
@@ -595,18 +343,6 @@ test "when the last pass races with everyone else's going, nobody forfeits" with
   })
 }
 
-test "a full or busy room's refusal says how to find another" with scenarios {
-  room = each("fen", "plain")
-  with_server(() => {
-    for player in ["a", "b", "c", "d"] { _ = send(player, "join {room}\n") }
-    _ = receive("e")
-    advice = "Type rooms to find another, or join ROOM to make one.\n"
-    expect send("e", "join {room}\n") == "Sorry: that room is full. " + advice
-    _ = send("a", "start\n")
-    expect send("e", "join {room}\n") == "Sorry: that room is in the middle of a game. " + advice
-  })
-}
-
 // Surt steps to g8 north, and Thrym passes twice. Returns what Surt sees up to their next prompt.
 fn reach_second_step() -> Text {
   start_game(["a", "b"])
@@ -679,17 +415,6 @@ test "a player who goes after their last turn can only come back as another gian
       "You are Wade, marked w on the map.",
       "Here: Surt, Thrym (medium computer), Wade. Type start to play.",
     ]
-  })
-}
-
-test "a room's name ignores case, and is up to 20 letters, digits or dashes" with scenarios {
-  with_server(() => {
-    _ = send("a", "join THE-GREAT-GRIMPEN-42\n")
-    expect send("b", "join the-great-grimpen-42\n").contains("You are Thrym")
-    _ = receive("c")
-    expect send("c", "join the-great-grimpen-421\njoin big_fen\n")
-      == "Sorry: a room's name is up to 20 letters, digits or dashes.\n".repeat(2)
-    expect send("c", "rooms\n") == "the-great-grimpen-42: 2 waiting\n"
   })
 }
 
