@@ -1,7 +1,5 @@
-import ./samples { at }
+import ./samples { at, level_game }
 import ./view
-
-fn flat_game(players: Int) -> Game { Game(Giant.all[..players], Plain([0; grid.area])) }
 
 fn Game.make(edit self, move: Step?) {
   if move is some(step) { _ = @step(step.heel, step.facing) } else { _ = @end_turn() }
@@ -16,14 +14,14 @@ fn Game.play_as(edit self, level: Level) -> Text {
 
 test "medium and hard answer the same first step differently" {
   (level, expected) = each((Level.medium, "g5 north, i3 east"), (Level.hard, "b3 north, c6 north"))
-  var game = flat_game(2)
+  var game = level_game(2)
   _ = game.step(at("g8"), :north)
   first = game.play_as(level)
   expect "{first}, {game.play_as(level)}" == expected
 }
 
 test "an easy giant takes each legal step about as often as any other" {
-  var game = flat_game(2), counts = Map<Text, Int>()
+  var game = level_game(2), counts = Map<Text, Int>()
   _ = game.step(at("b3"), :north)
   for _ in 0..2 { _ = game.end_turn() }
   steps = listed_steps(game)
@@ -36,7 +34,7 @@ test "an easy giant takes each legal step about as often as any other" {
 }
 
 test "a giant with nowhere to step passes" {
-  var game = flat_game(2)
+  var game = level_game(2)
   _ = game.step(at("n3"), :west)
   _ = game.step(at("j4"), :north)
   _ = game.end_turn()
@@ -46,7 +44,7 @@ test "a giant with nowhere to step passes" {
 
 // Surt takes these steps while Thrym passes, and is then to move again.
 fn after_walk(steps: [(Str, Facing)]) -> Game {
-  var game = flat_game(2)
+  var game = level_game(2)
   for (heel, facing) in steps {
     _ = game.step(at(heel), facing)
     while game.mover().giant != :surt { _ = game.end_turn() }

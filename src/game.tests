@@ -1,13 +1,11 @@
 import random
-import ./samples { at }
-
-fn flat_game(players: Int) -> Game { Game(Giant.all[..players], Plain([0; area])) }
+import ./samples { at, level_game }
 
 fn Game.scores(self) -> List<Int> { @players.map(player => player.score) }
 
 test "everyone has one turn in each round, and the last turn equally often" {
   count = each(2..5)
-  var game = flat_game(count), last_movers = List<Giant>()
+  var game = level_game(count), last_movers = List<Giant>()
   for round in 1..=12 {
     var movers = List<Giant>()
     for turn in 1..=count {
@@ -25,7 +23,7 @@ test "everyone has one turn in each round, and the last turn equally often" {
 }
 
 test "each storm adds to the scores" {
-  var game = flat_game(2)
+  var game = level_game(2)
   expect game.step(at("c6"), :north) is none
   expect game.end_turn() == Rainfall { round: 1, gains: [4, 0] }
   while not game.is_over() { _ = game.end_turn() }
@@ -33,7 +31,7 @@ test "each storm adds to the scores" {
 }
 
 test "nobody treads on a standing foot, but a lifted one can land where it was" {
-  var game = flat_game(2)
+  var game = level_game(2)
   _ = game.step(at("c6"), :north)
   expect game.step(at("d7"), :north) fails :occupied
   expect game.step(at("d2"), :north) fails :off_board
@@ -46,7 +44,7 @@ test "nobody treads on a standing foot, but a lifted one can land where it was" 
 }
 
 test "a player who leaves is skipped, and can't win" {
-  var game = flat_game(3)
+  var game = level_game(3)
   _ = game.step(at("c6"), :north)
   expect game.leave(:surt) is none
   expect game.standing_on(at("c6")) is none
@@ -59,7 +57,7 @@ test "a player who leaves is skipped, and can't win" {
 }
 
 test "the storm still comes if the round's last mover leaves" {
-  var game = flat_game(3)
+  var game = level_game(3)
   for _ in 0..2 { _ = game.end_turn() }
   expect game.leave(:wade)?.round == 1
   expect game.leave(:thrym) is none
@@ -102,13 +100,13 @@ fn Game.play_out(edit self) -> Text {
 }
 
 test "skipping the end of one round and the start of the next brings one storm" {
-  var game = flat_game(4)
+  var game = level_game(4)
   expect game.leave(:thrym) is none and game.leave(:ymir) is none
   expect game.play_out() == "sw1 ws2 sw3 ws4 sw5 ws6 sw7 ws8 sw9 ws10 sw11 ws12 "
 }
 
 test "the last storm still comes if the game's last mover leaves" {
-  var game = flat_game(3)
+  var game = level_game(3)
   for _ in 0..35 { _ = game.end_turn() }
   expect game.leave(game.mover().giant)?.round == 12
   expect game.is_over()
@@ -118,7 +116,7 @@ test "the last storm still comes if the game's last mover leaves" {
 fn Game.openers(edit self) -> Text { @play_out().words().map(round => round[..1]).join("") }
 
 test "those who stay share the openings evenly" {
-  var pair = flat_game(4), trio = flat_game(4)
+  var pair = level_game(4), trio = level_game(4)
   _ = pair.leave(:wade)
   _ = pair.leave(:ymir)
   expect pair.openers() == "st".repeat(6)
@@ -128,7 +126,7 @@ test "those who stay share the openings evenly" {
 }
 
 test "an opener who leaves without moving has still opened that round" {
-  var game = flat_game(3)
+  var game = level_game(3)
   for _ in 0..3 { _ = game.end_turn() }
   expect game.mover().giant == :thrym and game.leave(:thrym) is none
   expect game.play_out().starts_with("ws2 ws3 sw4 ws5 ")
@@ -149,7 +147,7 @@ test "whoever leaves and when, the opening goes round those who stay" (
   departures: List<Departure>,
 ) {
   count = each(3, 4)
-  var game = flat_game(count), stayers = copy Giant.all[..count]
+  var game = level_game(count), stayers = copy Giant.all[..count]
   var round = 1, opener = Giant.surt, waiting = copy stayers
   leavers = departures.flat_map(one => List<Giant?>.filled(one.passes, none) + [some(one.giant)])
   for event in leavers + List<Giant?>.filled(48, none) {

@@ -1,4 +1,4 @@
-import ./samples { at, sole_at }
+import ./samples { at, level_plain, sole_at }
 import ./water
 
 // The heights of the five rows and four columns in the northwest corner.
@@ -11,7 +11,7 @@ fn depth_at(plain: Plain, name: Str) -> Int { water.depths(plain.ground)[at(name
 fn level_at(plain: Plain, name: Str) -> Int { water.levels(plain.ground)[at(name)] }
 
 test "a step presses a foot-shaped hollow, whose rim holds the rain" {
-  var plain = Plain([0; area])
+  var plain = level_plain()
   plain.stamp(:surt, sole_at(:left, "b4", :north))
   expect corner(plain.ground)
     == [[0, 1, 1, 0], [1, -1, -1, 1], [1, -2, -2, 1], [1, -3, 1, 0], [0, 1, 0, 0]]
@@ -19,14 +19,14 @@ test "a step presses a foot-shaped hollow, whose rim holds the rain" {
 }
 
 test "no earth falls off the board" {
-  var plain = Plain([0; area])
+  var plain = level_plain()
   plain.stamp(:surt, sole_at(:left, "a3", :north))
   expect corner(plain.ground)
     == [[-1, -1, 3, 0], [-2, -2, 2, 0], [-3, 2, 0, 0], [2, 0, 0, 0], [0, 0, 0, 0]]
 }
 
 test "one step breaches a lake, and the rim of another dams it again" {
-  var plain = Plain([0; area])
+  var plain = level_plain()
   plain.stamp(:surt, sole_at(:left, "c6", :north))
   expect level_at(plain, "c6") == 1
   plain.stamp(:thrym, sole_at(:left, "a7", :north))
@@ -36,7 +36,7 @@ test "one step breaches a lake, and the rim of another dams it again" {
 }
 
 test "treading on a footprint shares its squares, and takes none" {
-  var plain = Plain([0; area])
+  var plain = level_plain()
   plain.stamp(:surt, sole_at(:left, "e7", :north))
   plain.stamp(:thrym, sole_at(:left, "e5", :north))
   expect ["e7", "e5", "e3"].map(name => plain.is_maker(:surt, at(name))) == [true, true, false]

@@ -1,12 +1,11 @@
-import ./plain { Plain }
-import ./samples { at }
+import ./samples { at, level_game, level_plain }
 
 // Starts a game on level ground, in which each guest's id is their giant's index.
 fn level_room(count: Int) -> Room {
   var room = Room()
   for guest in 0..count { room.join(guest, Clock.monotonic()) }
   room.play(0, :start)
-  room.game = Game(Giant.all[..count], Plain([0; grid.area]))
+  room.game = level_game(count)
   room
 }
 
@@ -77,7 +76,7 @@ fn against(levels: [Level]) -> Room {
   room.join(0, Clock.monotonic())
   for level in levels { room.summon(level, Clock.monotonic()) }
   room.play(0, :start)
-  room.game = Game(Giant.all[..1 + levels.size], Plain([0; grid.area]))
+  room.game = level_game(1 + levels.size)
   _ = room.take_messages()
   room
 }
@@ -141,7 +140,7 @@ test "a hard giant beats a person who always passes, and keeps its seat" {
 
 test "a computer giant with nowhere to step is heard to stand still" {
   var room = against([each(Level.all)])
-  var game = Game([:thrym, :surt], Plain([0; grid.area]))
+  var game = Game([:thrym, :surt], level_plain())
   _ = game.step(at("n3"), :west)
   _ = game.step(at("j4"), :north)
   room.game = game

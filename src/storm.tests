@@ -1,5 +1,5 @@
 import ./grid { area }
-import ./samples { at, sole_at }
+import ./samples { at, level_plain, sole_at }
 
 // Level ground with straight trenches, each running east from a square.
 fn with_trenches(trenches: [(Str, List<Int>)]) -> Plain {
@@ -39,7 +39,7 @@ test "a lake that nobody made scores for nobody" {
 }
 
 test "when lakes merge, each footprint still counts for its maker" {
-  var plain = Plain([0; area])
+  var plain = level_plain()
   plain.stamp(:surt, sole_at(:left, "c6", :north))
   plain.stamp(:thrym, sole_at(:left, "g6", :north))
   expect over(plain).lakes.size == 2
@@ -55,7 +55,7 @@ test "when lakes merge, each footprint still counts for its maker" {
 }
 
 test "a shared square pays each maker once, however often they trod on it" {
-  var plain = Plain([0; area])
+  var plain = level_plain()
   for giant in [Giant.surt, :ymir, :ymir] { plain.stamp(giant, sole_at(:left, "c6", :north)) }
   expect crowd(plain) == [(5, :diver, true)]
   expect scores(plain) == [40, 0, 0, 40]

@@ -1,10 +1,10 @@
 import random
 import ./command
-import ./samples { at }
+import ./samples { at, level_game, level_plain }
 
 // Surt has stepped once, and Thrym has passed.
 fn one_round() -> (Game, Rainfall) {
-  var game = Game([:surt, :thrym], Plain([0; grid.area]))
+  var game = level_game(2)
   _ = game.step(at("b4"), :north)
   rain = game.end_turn() else panic("no storm")
   (game, rain)
@@ -49,7 +49,7 @@ test "a preview says what the step would change" {
 }
 
 test "a tie is shared" {
-  game = Game([:surt, :ymir], Plain([0; grid.area]))
+  game = Game([:surt, :ymir], level_plain())
   expect outcome(game) == "Game over: Surt and Ymir share the win.\n"
   expect lakes(game.plain) == "There are no lakes.\n"
 }
@@ -72,7 +72,7 @@ fn check_hint(game: Game) -> Square {
 
 test "after any first step, the next player's hint is legal and off the edge" {
   facing = each(Facing.all)
-  fresh = Game([:surt, :thrym], Plain([0; grid.area]))
+  fresh = level_game(2)
   for heel in fresh.legal_heels(facing) {
     var game = copy fresh
     _ = game.step(heel, facing)
@@ -81,7 +81,7 @@ test "after any first step, the next player's hint is legal and off the edge" {
 }
 
 test "a hint is legal and off the edge, however three rivals crowd it" (seed: u64) {
-  var rng = random.new(seed), game = Game(Giant.all, Plain([0; grid.area]))
+  var rng = random.new(seed), game = level_game(4)
   var hinted = at("g8")
   while game.round() <= 5 {
     if game.mover().stance.planted is none { hinted = check_hint(game) }
