@@ -1,11 +1,14 @@
 import ./samples { at, level_game, level_plain }
 
-// Starts a game on level ground, in which each guest's id is their giant's index.
-fn level_room(count: Int) -> Room {
+// Starts a game on level ground, with the people first and then computer giants of these levels.
+// Each person's guest id is their giant's index.
+fn level_room(people: Int, computers: [Level] = []) -> Room {
   var room = Room()
-  for guest in 0..count { room.join(guest, Clock.monotonic()) }
+  for guest in 0..people { room.join(guest, Clock.monotonic()) }
+  for level in computers { room.summon(level, Clock.monotonic()) }
   room.play(0, :start)
-  room.game = level_game(count)
+  room.game = level_game(people + computers.size)
+  _ = room.take_messages()
   room
 }
 
@@ -15,8 +18,35 @@ fn Room.heard_by(self, guest: GuestId) -> List<Text> {
   messages.flat_map(message => message.text.lines().map(line => copy line))
 }
 
-fn is_news(line: Str) -> Bool {
-  line.ends_with(" leaves.") or ["Storm", "Score", "Game over"].any(word => line.starts_with(word))
+// Returns what this guest has heard, without the maps, lakes and prompts.
+fn Room.news_for(self, guest: GuestId) -> List<Text> {
+  subjects = ["Surt", "Thrym", "Wade", "Ymir", "Round", "Storm", "Score", "Game over", "Here"]
+  @heard_by(guest).filter(line => subjects.any(subject => line.starts_with(subject)))
+}
+
+fn Room.think(self) -> Plan {
+  computer.plan(@position() else panic("it's a person's turn"), 0)
+}
+
+fn Room.let_computers_move(edit self) {
+  while @is_computers_turn() { @follow(@think()) }
+}
+
+// Each mover passes until it's this giant's turn in this round.
+fn Room.pass_until(edit self, round: Int, giant: Giant) {
+  while @game is some(game) and (game.round(), game.mover().giant) != (round, giant) {
+    @play(Int(game.mover().giant), :pass)
+  }
+}
+
+// The last to join has stepped to g8 north in round 1, and is about to open round 12.
+fn before_last_round(count: Int) -> Room {
+  var room = level_room(count)
+  room.pass_until(1, Giant.all[count - 1])
+  room.play(count - 1, :step(at("g8"), :north))
+  room.pass_until(12, Giant.all[count - 1])
+  _ = room.take_messages()
+  room
 }
 
 test "a game that a departure ends shows its final score, and has no more storms" {
@@ -25,8 +55,12 @@ test "a game that a departure ends shows its final score, and has no more storms
   room.play(1, :pass)
   _ = room.take_messages()
   room.leave(1)
-  expect room.heard_by(0).filter(is_news)
-    == ["Thrym leaves.", "Score: Surt 4, Thrym 0 (left)", "Game over: Surt wins!"]
+  expect room.news_for(0) == [
+    "Thrym leaves.",
+    "Score: Surt 4, Thrym 0 (left)",
+    "Game over: Surt wins!",
+    "Here: Surt. Waiting for another player.",
+  ]
 }
 
 type TurnEnding = pass | time_out | mover_leaves | another_leaves
@@ -62,61 +96,41 @@ test "however a game ends, all who stayed get the final score once, and then the
   })
 
   for seat in room.seats.filter(seat => seat.is_person()) {
-    news =
-      room.heard_by(Int(seat.giant)).filter(line => is_news(line) and not line.ends_with("leaves."))
-    expect news.size == if storms == 12 { 3 } else { 2 }
-    expect news[news.size - 2] == "Score: {totals.join(", ")}"
-    expect news[news.size - 1].starts_with("Game over")
+    heard = room.news_for(Int(seat.giant))
+    counts =
+      ["Storm", "Score", "Game over"].map(word => heard.count(line => line.starts_with(word)))
+    expect counts == [if storms == 12 { 1 } else { 0 }, 1, 1]
+    [.., score, outcome, _company] = heard else panic("the game's end wasn't heard")
+    expect score == "Score: {totals.join(", ")}" and outcome.starts_with("Game over")
   }
 }
 
-// Surt is guest 0, and has started a game on level ground against computer giants of these levels.
-fn against(levels: [Level]) -> Room {
-  var room = Room()
-  room.join(0, Clock.monotonic())
-  for level in levels { room.summon(level, Clock.monotonic()) }
-  room.play(0, :start)
-  room.game = level_game(1 + levels.size)
-  _ = room.take_messages()
-  room
-}
-
-fn Room.think(self) -> Plan {
-  computer.plan(@position() else panic("it's a person's turn"), 0)
-}
-
-fn Room.let_computers_move(edit self) {
-  while @is_computers_turn() { @follow(@think()) }
-}
-
-fn is_move_or_storm(line: Str) -> Bool {
-  ["Surt", "Thrym", "Storm", "Round"].any(word => line.starts_with(word))
-}
-
 test "a computer giant's steps are announced like anyone's, even twice running" {
-  (level, first, gains, second) = each(
-    (Level.medium, "g5, toes north", "Surt +16, Thrym +16", "i3, toes east"),
-    (Level.hard, "b3, toes north", "Surt +2, Thrym +6", "c6, toes north"),
+  (level, first, surt, thrym, second) = each(
+    (Level.medium, "g5, toes north", 16, 16, "i3, toes east"),
+    (Level.hard, "b3, toes north", 2, 6, "c6, toes north"),
   )
-  var room = against([level])
+  var room = level_room(1, [level])
   room.play(0, :step(at("g8"), :north))
   room.let_computers_move()
-  heard = room.heard_by(0)
-  expect heard.filter(is_move_or_storm) == [
+  expect room.news_for(0) == [
     "Surt stamps: left heel on g8, toes north.",
     "Round 1 of 12: Thrym to step.",
     "Thrym stamps: left heel on {first}.",
-    "Storm 1 of 12: {gains}",
+    "Storm 1 of 12: Surt +{surt}, Thrym +{thrym}",
+    "Score: Surt {surt}, Thrym {thrym}",
     "Round 2 of 12: Thrym to step.",
     "Thrym stamps: right heel on {second}.",
     "Round 2 of 12: Surt to step.",
   ]
+
+  heard = room.heard_by(0)
   expect heard.count(line => line.starts_with("~~3 depth")) == 3
   expect heard.count(line => line.starts_with("Your turn")) == 1
 }
 
 test "a hard giant beats a person who always passes, and keeps its seat" {
-  var room = against([:hard])
+  var room = level_room(1, [:hard])
   while room.is_playing() {
     room.play(0, :pass)
     room.let_computers_move()
@@ -139,7 +153,7 @@ test "a hard giant beats a person who always passes, and keeps its seat" {
 }
 
 test "a computer giant with nowhere to step is heard to stand still" {
-  var room = against([each(Level.all)])
+  var room = level_room(1, [each(Level.all)])
   var game = Game([:thrym, :surt], level_plain())
   _ = game.step(at("n3"), :west)
   _ = game.step(at("j4"), :north)
@@ -151,7 +165,7 @@ test "a computer giant with nowhere to step is heard to stand still" {
 }
 
 test "neither the timer nor a person can take a computer giant's turn" {
-  var room = against([:easy])
+  var room = level_room(1, [:easy])
   room.play(0, :pass)
   _ = room.take_messages()
   room.pass_if_overdue(Clock.monotonic() + 1h, 1s)
@@ -160,7 +174,7 @@ test "neither the timer nor a person can take a computer giant's turn" {
 }
 
 test "a plan is followed once, even if the same giant moves next" {
-  var room = against([:easy])
+  var room = level_room(1, [:easy])
   room.play(0, :pass)
   plan = room.think()
   for _ in 0..2 { room.follow(plan) }
@@ -175,10 +189,11 @@ test "a giant that's handed over on its turn takes that turn, unseen by its pers
   room.hand_over(1, :medium)
   room.let_computers_move()
   expect room.heard_by(1) == ["You leave the room."]
-  expect room.heard_by(0).filter(is_move_or_storm) == [
+  expect room.news_for(0) == [
     "Thrym (medium computer) takes over.",
     "Thrym stamps: left heel on g5, toes north.",
     "Storm 1 of 12: Surt +16, Thrym +16",
+    "Score: Surt 16, Thrym 16",
     "Round 2 of 12: Thrym to step.",
     "Thrym stamps: right heel on i3, toes east.",
     "Round 2 of 12: Surt to step.",
@@ -194,7 +209,7 @@ test "a giant that's handed over keeps its feet and score, can win, and stays se
   _ = room.take_messages()
   room.hand_over(0, :hard)
   room.let_computers_move()
-  expect room.heard_by(1).filter(line => is_move_or_storm(line) or is_news(line))[..4] == [
+  expect room.news_for(1)[..4] == [
     "Surt (hard computer) takes over.",
     "Surt stamps: right heel on g5, toes north.",
     "Storm 2 of 12: Surt +32, Thrym +2",
@@ -219,25 +234,6 @@ test "a giant that's handed over keeps its feet and score, can win, and stays se
   expect room.heard_by(1)[0] == "Surt leaves."
 }
 
-// Each mover passes until it's this giant's turn in this round.
-fn Room.pass_until(edit self, round: Int, giant: Giant) {
-  while @game is some(game) and (game.round(), game.mover().giant) != (round, giant) {
-    @play(Int(game.mover().giant), :pass)
-  }
-}
-
-// The last to join has stepped to g8 north in round 1, and is about to open round 12.
-fn before_last_round(count: Int) -> Room {
-  var room = level_room(count)
-  room.pass_until(1, Giant.all[count - 1])
-  room.play(count - 1, :step(at("g8"), :north))
-  room.pass_until(12, Giant.all[count - 1])
-  _ = room.take_messages()
-  room
-}
-
-fn is_result(line: Str) -> Bool { is_news(line) or line.starts_with("Here") }
-
 test "a leader who goes after their last turn still wins" {
   var room = before_last_round(2)
   if each(true, false) {
@@ -251,7 +247,9 @@ test "a leader who goes after their last turn still wins" {
   expect room.heard_by(0) == ["Thrym (medium computer) takes over."]
   room.play(0, :pass)
   expect room.heard_by(1) == ["You leave the room."]
-  expect room.heard_by(0).filter(is_result) == [
+  expect room.news_for(0) == [
+    "Thrym (medium computer) takes over.",
+    "Surt stands still.",
     "Storm 12 of 12: Surt +0, Thrym +4",
     "Score: Surt 0, Thrym 48",
     "Game over: Thrym wins!",
@@ -262,8 +260,12 @@ test "a leader who goes after their last turn still wins" {
 test "a leader who goes during their last turn forfeits" {
   var room = before_last_round(2)
   room.leave(1)
-  expect room.heard_by(0).filter(is_news)
-    == ["Thrym leaves.", "Score: Surt 0, Thrym 44 (left)", "Game over: Surt wins!"]
+  expect room.news_for(0) == [
+    "Thrym leaves.",
+    "Score: Surt 0, Thrym 44 (left)",
+    "Game over: Surt wins!",
+    "Here: Surt. Waiting for another player.",
+  ]
 }
 
 test "of two who go in the last round, the one who has yet to move forfeits" {
@@ -275,7 +277,8 @@ test "of two who go in the last round, the one who has yet to move forfeits" {
   expect room.heard_by(0) == ["Wade (medium computer) takes over.", "Thrym leaves."]
   _ = room.take_messages()
   room.play(0, :pass)
-  expect room.heard_by(0).filter(is_result) == [
+  expect room.news_for(0) == [
+    "Surt stands still.",
     "Storm 12 of 12: Surt +0, Thrym +0, Wade +4",
     "Score: Surt 0, Thrym 0 (left), Wade 48",
     "Game over: Wade wins!",
