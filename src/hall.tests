@@ -86,7 +86,36 @@ test "whatever strangers do, ten join in a minute, and a host hears little" (bur
 }
 
 type Caller = Int where 0 <= it < 5
-type Errand = join | leave | summon(Level) | dismiss(Giant) | hand_over(Level) | pause
+
+// What a drawn caller does. There are few choices, so that callers often get in each other's way.
+type Errand =
+  | join_fen
+  | join_plain
+  | leave
+  | summon(Level)
+  | dismiss(Giant)
+  | hand_over(Level)
+  | start
+  | pass
+  | pause
+
+// Returns none for a pause, once it's over.
+fn Errand.next_order(self) -> Command? {
+  match self {
+    :join_fen => :join("fen")
+    :join_plain => :join("plain")
+    :leave => :leave
+    :summon(level) => :summon(level)
+    :dismiss(giant) => :dismiss(giant)
+    :hand_over(level) => :hand_over(level)
+    :start => :play(:start)
+    :pass => :play(:pass)
+    :pause => {
+      _ = tasks.sleep(20s)
+      none
+    }
+  }
+}
 
 // One seat of the model. `level` is none for a person, and `guest` is none for a computer giant.
 data Sitter { giant: Giant, guest: GuestId?, level: Level? }
@@ -142,18 +171,9 @@ test "people and computer giants come and go as in a plain list" (errands: List<
 
   // Going round three times fills the room, and uses up its joins.
   for (index, errand) in errands + errands + errands {
-    order: Command = match errand {
-      :join => :join("fen")
-      :leave => :leave
-      :summon(level) => :summon(level)
-      :dismiss(giant) => :dismiss(giant)
-      :hand_over(level) => :hand_over(level)
-      :pause => {
-        _ = tasks.sleep(20s)
-        continue
-      }
-    }
-
+    // The model has one room, and no game.
+    if errand is :join_plain | :start | :pass { continue }
+    order = errand.next_order() else continue
     refusal = hall.try_order(guests[index], order)
     expect refusal == model.obey(guests[index], order)
     for guest in guests {
@@ -255,21 +275,11 @@ fn advice_in(reason: Str) -> List<Command> {
   advice
 }
 
-type Attempt = join_fen | join_plain | start | pass | summon | leave
-
-test "doing as a refusal says never brings the same refusal" (attempts: List<(Caller, Attempt)>) {
+test "doing as a refusal says never brings the same refusal" (errands: List<(Caller, Errand)>) {
   var hall = Hall {}, tx = Tx.for_test()
   guests = List.filled_by(5, _ => hall.admit())
-  for (index, attempt) in attempts + attempts + attempts {
-    order: Command = match attempt {
-      :join_fen => :join("fen")
-      :join_plain => :join("plain")
-      :start => :play(:start)
-      :pass => :play(:pass)
-      :summon => :summon(:easy)
-      :leave => :leave
-    }
-
+  for (index, errand) in errands + errands + errands {
+    order = errand.next_order() else continue
     hall.obey(edit tx, guests[index], order) catch Refusal(why) {
       for advised in advice_in(why.reason) {
         expect hall.try_order(guests[index], advised) != why.name
