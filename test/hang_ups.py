@@ -26,7 +26,8 @@ def start_duel():
 def pass_turns(surt, thrym, turns):
     """Counts the game's turns from 0. Only the mover reads what has been said."""
     for turn in turns:
-        (surt if turn % 4 in (0, 3) else thrym).ask("pass")
+        rounds_done, place_in_round = divmod(turn, 2)  # They take it in turns to open a round.
+        (surt, thrym)[(rounds_done + place_in_round) % 2].ask("pass")
 
 
 def hang_up_in_round_3(last_words):
@@ -55,8 +56,8 @@ def hang_up_without_handing_over():
         thrym.quit()
 
 
-def start_level_duel():
-    """Tries until the swells leave g8 north worth what it is on level ground."""
+def start_duel_where_g8_pays_4():
+    """The swells are random, so this tries until a step to g8 north would pay 4 in each storm."""
     while True:
         surt, thrym = start_duel()
         if Referee(GIANTS[:2], read_ground(surt)).merit("medium", ((6, 7), "north")) == 4:
@@ -66,7 +67,7 @@ def start_level_duel():
 
 
 def hang_up_after_the_last_move():
-    surt, thrym = start_level_duel()
+    surt, thrym = start_duel_where_g8_pays_4()
     surt.ask("step g8 north")
     pass_turns(surt, thrym, range(1, 23))
     surt.hang_up("rules\n" * 500 + "pass\n")
@@ -83,7 +84,7 @@ def hang_up_after_the_last_move():
 
 
 def hang_up_before_the_rivals_last_turn():
-    surt, thrym = start_level_duel()
+    surt, thrym = start_duel_where_g8_pays_4()
     surt.ask("pass")
     thrym.ask("step g8 north")
     pass_turns(surt, thrym, range(2, 22))
@@ -129,9 +130,15 @@ def is_news(line):
     return re.search("joins|leaves|takes over|stands still|^Here|^The giants|^Game over", line)
 
 
-def say_last_words(number, way):
-    """Returns the rival of someone who sent their last words, and then went in this way."""
-    rng, room, rival = random.Random(number), f"{way}-{number}", Player()
+def wait_until_sent(connection):
+    """A reset throws away what the client has yet to send, and the server can't obey that."""
+    while fcntl.ioctl(connection, SIOCOUTQNSD, bytes(4)) != bytes(4):
+        time.sleep(0.001)
+
+
+def say_last_words(number, manner):
+    """Returns the rival of someone who sent their last words, and then went in this manner."""
+    rng, room, rival = random.Random(number), f"{manner}-{number}", Player()
     words = draw_last_words(rng, room)
     if rng.random() < 0.7:
         player = Player()
@@ -148,30 +155,29 @@ def say_last_words(number, way):
 
     with leaver:
         leaver.sendall(words.encode())
-        while fcntl.ioctl(leaver, SIOCOUTQNSD, bytes(4)) != bytes(4):
-            time.sleep(0.001)
-        if way == "stay":
+        wait_until_sent(leaver)
+        if manner == "stay":
             leaver.shutdown(socket.SHUT_WR)
             while leaver.recv(1 << 20):
                 pass
-        elif way == "linger":
+        elif manner == "linger":
             time.sleep(0.02)
-        elif way == "reset":
+        elif manner == "reset":
             leaver.setsockopt(socket.SOL_SOCKET, socket.SO_LINGER, struct.pack("ii", 1, 0))
     return rival
 
 
-def hang_up_in_every_way(number):
+def hang_up_in_every_manner(number):
     """However someone hangs up, their rival hears the same as if they had read every reply."""
     rival = say_last_words(number, "stay")
     expected = list(filter(is_news, rival.ask("")))
     rival.quit()
-    for way in "close", "linger", "reset":
-        rival = say_last_words(number, way)
+    for manner in "close", "linger", "reset":
+        rival = say_last_words(number, manner)
         heard, deadline = [], time.monotonic() + 10
         while len(heard) < len(expected) and time.monotonic() < deadline:
             heard += filter(is_news, rival.ask(""))
-        assert heard == expected, f"draw {number}, {way}: {heard}, and not {expected}"
+        assert heard == expected, f"draw {number}, {manner}: {heard}, and not {expected}"
         rival.quit()
 
 
@@ -184,4 +190,4 @@ def run():
             hang_up_before_the_rivals_last_turn()
         for number in range(300):
             hang_up_as_a_rival_passes()
-            hang_up_in_every_way(number)
+            hang_up_in_every_manner(number)
