@@ -3,6 +3,16 @@ import tasks
 import server/scenarios { close, wait }
 import ../main { alone, receive, send, start_game, with_server }
 
+test "one person can play the example in README.md" with scenarios {
+  with_server(() => {
+    seen = send("a", "join\nsummon\nstart\ntry g8 north\nstep g8 north\n") + receive("a")
+    expect not seen.contains("Sorry") and seen.contains("If you stepped there:")
+    expect seen.contains("Surt stamps: left heel on g8, toes north.")
+    expect seen.contains("Round 1 of 12: Thrym to step.")
+    expect seen.ends_with("Your turn, right foot: step, try, moves or pass.\n")
+  })
+}
+
 test "a summoned giant sits down as a person would, and everyone hears" with scenarios {
   with_server(() => {
     expect send("a", "join fen\n").ends_with(alone("Surt"))
