@@ -24,7 +24,7 @@ None.
 - People and computer giants get the first free name of Surt, Thrym, Wade and Ymir, and come last in joining order. They keep their seats from game to game, and nobody can join during one.
 - A person who joins a full room replaces the computer giant that's last in joining order, which counts as one join.
 - A room's 10 joins come from all connections together, and include the one that made it. A join stops counting once it's over 60 seconds old, or the room empties. A refused join doesn't count. A handover neither counts nor is refused for them.
-- A refusal gives the first reason that applies: a badly formed command, then being in no room (or for `join`, already in one), then a game under way (or for `handover`, none), then no free seat or no such computer giant, and last, too many joins.
+- A refused `join`, `summon`, `dismiss` or `handover` gets the first reason that applies: a badly formed command, then being in no room (or for `join`, already in one), then a game under way (or for `handover`, none), then no free seat or no such computer giant, and last, too many joins.
 - `rooms` lists the first 50 rooms that have fewer than four people and no game, even one that has had its 10 joins, and counts the rest. A room with computer giants shows as `fen: 1 waiting, 3 computer`.
 - Whenever the `Here:` line shows someone alone, it's followed by `Type summon to play against the computer.`
 

@@ -32,7 +32,7 @@ Thrym moves next, and you're told when it's your turn again. Type `moves` to see
 
 ## How to play
 
-Everyone steps once in each of 12 rounds, and a storm ends each round. Paddlers, swimmers and divers then go to the lakes that have enough water of their depth, and score for the giants whose footprints they're in. You can join hollows to draw swimmers, tread twice to draw divers, or break a rival's rim to drain their lake. The highest total wins.
+Everyone steps or passes once in each of 12 rounds, and a storm ends each round. Paddlers, swimmers and divers then go to the lakes that have enough water of their depth, and score for the giants whose footprints they're in. You can join hollows to draw swimmers, tread twice to draw divers, or break a rival's rim to drain their lake. The highest total wins.
 
 **With friends.** Everyone connects and joins the same room, as in `join fen`, and then anyone types `start`. Each room has its own game. A turn is passed after five minutes, unless the server has another limit, such as `--turn-time 90s`.
 
@@ -42,7 +42,7 @@ Everyone steps once in each of 12 rounds, and a storm ends each round. Paddlers,
 - A medium giant takes the step that leaves it the most points per storm, as `try` would show them.
 - A hard giant takes the step that leaves it the greatest lead per storm over its best rival.
 
-**If you have to go.** Until your turn in round 12 is over, `leave`, `quit` and a dropped connection all forfeit. To have the computer finish for you, type `handover` at any point in the game, with a level if you like. Your giant plays on, and can still win. After your last turn, any way of going counts as a plain `handover`. When a room's last person goes, its game ends and its computer giants go too.
+**If you have to go.** Until your turn in round 12 is over, `leave`, `quit` and a dropped connection all forfeit. To have the computer finish for you, type `handover` at any point in the game, with a level if you don't want medium. You leave the room, but your giant plays on and can still win. After your last turn, any way of going counts as a plain `handover`. When a room's last person goes, its game ends and its computer giants go too.
 
 ## Limits
 
@@ -72,7 +72,7 @@ The proofs cover one room and its game, once a command has reached that room. Th
 
 - **A game's result.** A room is proved to end its game at the right moment. It's only tested that it carries out the very last move, time-out or departure correctly, and announces the right score and winners.
 - **What the proofs take on trust.** That's the squares' names, rows, columns and edges, the points that each bather brings, and how many squares each kind needs.
-- **The server around the rooms.** It has to read commands, get each to the right room with the right time, list the rooms, forget empty ones, run the timer and let each computer giant think. It also has to cope with players who act at once, go silent, quit, hang up or join again.
+- **The server around the rooms.** It has to read commands, get each to the right room with the right time, list the rooms, forget empty ones, run the timer with the limit that was set, and let each computer giant think. It also has to cope with players who act at once, go silent, quit, hang up or join again.
 - **What players see.** That covers the maps, the reports, and which reason a refusal gives.
 - **Some smaller rules.** These are the first swells, that there's always a step to hint at, that an easy giant's steps are equally likely, and which of equally good steps the others take.
 
